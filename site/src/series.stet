@@ -1,0 +1,125 @@
+// The spoiler gate. A series' tags are private to this file, and leave it only in a Glimpse, so no
+// count, order or explanation elsewhere can depend on anything that a Glimpse leaves out.
+import ./themes { Theme }
+
+// Anyone may know what happens in this many episodes, which are a series' premise.
+pub const opening_episodes = 3
+
+pub type Episode = Int where it >= 1
+
+// The last episode that a reader has finished, or 0 if she hasn't begun.
+pub type Progress = Int where it >= 0
+
+pub data Tag { theme: Theme, from: Episode }
+
+// What the platform tells everyone about a series. The free episodes are the first ones.
+pub data Listing {
+  id: Text,
+  title: Text,
+  creator: Text,
+  blurb: Text,
+  episodes: Episode,
+  free_episodes: Int,
+} where 0 <= free_episodes <= episodes
+
+pub type Series { pub readonly listing: Listing, tags: List<Tag> }
+
+pub fn Series.new(take listing: Listing, take tags: List<Tag>) -> Series {
+  Series { listing, tags }
+}
+
+// All that one reader may know about one series.
+pub type Glimpse {
+  pub readonly listing: Listing,
+  pub readonly progress: Progress,
+  pub readonly tags: List<Tag>,
+
+  // Those of her warnings that apply. They don't say when, or which narrower theme set them off.
+  pub readonly warnings: List<Theme>,
+}
+  claim @progress <= @listing.episodes
+  claim every tag in @tags { tag.from <= @progress or tag.from <= opening_episodes }
+
+pub fn Series.glimpse(self, read_to: Progress, opted_into: [Theme]) -> Glimpse {
+  claim result.listing == @listing and result.progress == min(read_to, @listing.episodes)
+
+  // She's told of every tag that she has reached, in the order of the story, and of no other.
+  claim is_permutation(
+    result.tags,
+    @tags.filter(tag => tag.from <= result.progress or tag.from <= opening_episodes),
+  )
+  claim every i in 1..result.tags.size { result.tags[i - 1].from <= result.tags[i].from }
+
+  // She gets no warning that she didn't ask for or that's false, and misses none, however late.
+  claim every warning in result.warnings {
+    opted_into.has(warning) and any tag in @tags { tag.theme.implies(warning) }
+  }
+
+  claim every warning in opted_into {
+    every tag in @tags {
+      if tag.theme.implies(warning) { result.warnings.has(warning) }
+    }
+  }
+
+  // A saved bookmark may be past the end, if the series has since lost episodes.
+  progress = min(read_to, @listing.episodes)
+  Glimpse {
+    listing: @listing,
+    progress,
+    tags: @tags_through(max(progress, opening_episodes)).sorted_by(tag => tag.from),
+    warnings: opted_into.filter(warning => @ever_has(warning)),
+  }
+}
+
+fn Series.tags_through(self, last: Int) -> List<Tag> { @tags.filter(tag => tag.from <= last) }
+
+fn Series.ever_has(self, theme: Theme) -> Bool { @tags.any(tag => tag.theme.implies(theme)) }
+
+// Rewrite the rest of a story in any way that leaves the answers to her warnings alone, and the
+// reader can't tell.
+pub proof fn later_tags_change_nothing(
+  story: Series,
+  rewrite: Series,
+  read_to: Progress,
+  opted_into: [Theme],
+) {
+  require differ_only_later(story, rewrite, read_to, opted_into)
+  claim identical(story.glimpse(read_to, opted_into), rewrite.glimpse(read_to, opted_into))
+
+  warnings_agree(story, rewrite, opted_into)
+}
+
+proof fn warnings_agree(a: Series, b: Series, asked: [Theme]) {
+  require every warning in asked { a.ever_has(warning) == b.ever_has(warning) }
+  claim asked.filter(warning => a.ever_has(warning)) == asked.filter(warning => b.ever_has(warning))
+
+  if asked.size > 0 { warnings_agree(a, b, asked[1..]) }
+}
+
+pub spec fn differ_only_later(
+  a: Series,
+  b: Series,
+  read_to: Progress,
+  opted_into: [Theme],
+) -> Bool {
+  last = max(min(read_to, a.listing.episodes), opening_episodes)
+  identical(a.listing, b.listing)
+    and a.tags.filter(tag => tag.from <= last) == b.tags.filter(tag => tag.from <= last)
+    and every warning in opted_into {
+      a.tags.any(tag => tag.theme.implies(warning)) == b.tags.any(tag => tag.theme.implies(warning))
+    }
+}
+
+// The last episode that she may know about.
+pub fn Glimpse.horizon(self) -> Int { max(@progress, min(opening_episodes, @listing.episodes)) }
+
+pub fn Glimpse.free_left(self) -> Int { max(0, @listing.free_episodes - @progress) }
+
+pub fn Glimpse.is_finished(self) -> Bool { @progress == @listing.episodes }
+
+// The earliest tag that she knows of which is `theme`, or is beneath it.
+pub fn Glimpse.tag_under(self, theme: Theme) -> Tag? {
+  @tags.first_where(tag => tag.theme.implies(theme))
+}
+
+pub fn Glimpse.has(self, theme: Theme) -> Bool { @tags.any(tag => tag.theme.implies(theme)) }

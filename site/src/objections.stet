@@ -1,0 +1,51 @@
+// Whether a series is kept out of a reader's recommendations, and why.
+import ./reader { Reader }
+import ./series { Glimpse, Tag }
+import ./themes { Theme }
+
+pub type Objection =
+  | avoided(theme: Theme, tag: Tag)  // The tag is one that she knows of, at or beneath the theme.
+  | warned(theme: Theme)
+  | dropped
+  | finished
+  | too_few_free
+
+pub fn objection_to(glimpse: Glimpse, reader: Reader) -> Objection? {
+  claim (result is none) == is_acceptable(glimpse, reader)
+
+  // The reason that she's given is true, and tells her nothing new.
+  claim if result is some(:avoided(theme, tag)) {
+    reader.stances.get(theme) == :avoid and glimpse.tags.has(tag) and tag.theme.implies(theme)
+  }
+
+  claim if result is some(:warned(theme)) { glimpse.warnings.has(theme) }
+
+  for tag in glimpse.tags {
+    if reader.avoided_over(tag.theme) is some(theme) { return :avoided(theme, tag) }
+  }
+
+  for warning in glimpse.warnings {
+    is_avoided = reader.avoided_over(warning) is not none
+    if is_avoided or reader.warnings.get(warning) == :hide { return :warned(warning) }
+  }
+
+  if reader.opinion(glimpse.listing.id) == :dropped { return :dropped }
+  if glimpse.is_finished() { return :finished }
+  if glimpse.free_left() < reader.min_free { return :too_few_free }
+  none
+}
+
+// Avoiding a theme avoids everything beneath it.
+pub spec fn avoids(reader: Reader, theme: Theme) -> Bool {
+  any broad, stance in reader.stances { stance == :avoid and theme.implies(broad) }
+}
+
+pub spec fn is_acceptable(glimpse: Glimpse, reader: Reader) -> Bool {
+  (every tag in glimpse.tags { not avoids(reader, tag.theme) })
+    and (every warning in glimpse.warnings { not avoids(reader, warning) })
+    and (every warning in glimpse.warnings { reader.warnings.get(warning) != :hide })
+    and reader.opinion(glimpse.listing.id) != :dropped
+    and glimpse.progress < glimpse.listing.episodes
+    and (reader.min_free == 0
+      or glimpse.progress + reader.min_free <= glimpse.listing.free_episodes)
+}

@@ -1,0 +1,59 @@
+import ./reader { Bookmark }
+import ./samples { story }
+
+fn verdict(reader: Reader) -> Objection? {
+  fox = story("fox", [(:gumiho, 1), (:murder, 20), (:animal_death, 39)])
+  objection_to(reader.survey([fox])[0], reader)
+}
+
+fn avoiding(theme: Theme) -> Reader { Reader { stances: Map.of([theme], it => (it, :avoid)) } }
+
+test "avoiding a broad theme rules out a tag three levels beneath it" {
+  expect verdict(avoiding(:fantasy)) == :avoided(:fantasy, Tag { theme: :gumiho, from: 1 })
+  expect verdict(avoiding(:dokkaebi)) is none
+}
+
+test "an avoided theme counts only once she has reached it, by any of its parents" {
+  parent = each(Theme.crime, Theme.violence, Theme.death)
+  var reader = avoiding(parent)
+  reader.read_to("fox", 19)
+  expect verdict(reader) is none
+  reader.read_to("fox", 20)
+  expect verdict(reader) == :avoided(parent, Tag { theme: :murder, from: 20 })
+}
+
+test "a warning hides a series only if she asked for that" {
+  var reader = Reader {}
+  reader.warnings[:death] = :flag
+  expect verdict(reader) is none
+  reader.warnings[:death] = :hide
+  expect verdict(reader) == :warned(:death)
+}
+
+test "a warning beneath an avoided theme hides the series" {
+  var reader = avoiding(:death)
+  reader.warnings[:animal_death] = :flag
+  expect verdict(reader) == :warned(:animal_death)
+}
+
+test "a broad warning can't be used to find out which narrower theme is coming" {
+  var reader = avoiding(:animal_death)
+  reader.warnings[:death] = :flag
+  expect verdict(reader) is none
+}
+
+test "free episodes are counted from her bookmark" {
+  var reader = Reader { min_free: 6 }
+  reader.read_to("fox", 4)
+  expect verdict(reader) is none
+  reader.read_to("fox", 5)
+  expect verdict(reader) == :too_few_free
+}
+
+test "a series that she has finished or dropped isn't recommended" {
+  var reader = Reader {}
+  reader.read_to("fox", 40)
+  expect verdict(reader) == :finished
+  reader.shelf["fox"] = Bookmark { episode: 2, opinion: :dropped }
+  expect verdict(reader) == :dropped
+}

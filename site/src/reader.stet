@@ -1,0 +1,72 @@
+// What a reader has told the page: how far she has read, and what she wants.
+import json { Json }
+import ./series { Episode, Glimpse, Progress, Series }
+import ./themes { Theme }
+
+// `weight` is how much a series on her shelf counts toward her taste.
+pub table Opinion | label: Str   | weight: Int {
+  liked           | "Like it"    | 1
+  loved           | "Love it"    | 3
+  dropped         | "Dropped it" | 0
+}
+
+pub data Bookmark { episode: Episode, opinion: Opinion = :liked }
+
+pub type Stance = seek | avoid
+
+// What to do with a series that sets off a warning.
+pub type Response = flag | hide
+
+pub data Reader {
+  shelf: Map<Text, Bookmark> = Map(),  // The keys are series' ids.
+  stances: Map<Theme, Stance> = Map(),
+  warnings: Map<Theme, Response> = Map(),
+  min_free: Size = 0,
+}
+
+pub Reader is Json
+
+pub fn Reader.progress(self, id: Str) -> Progress { @shelf.get(id)?.episode else 0 }
+
+pub fn Reader.opinion(self, id: Str) -> Opinion? { @shelf.get(id)?.opinion }
+
+// Moves her bookmark, and keeps her opinion. At 0 the series leaves the shelf.
+pub fn Reader.read_to(edit self, id: Str, progress: Progress) {
+  claim @progress(id) == progress
+  claim every other: Text {
+    other == id or @progress(other) == (old self).progress(other)
+  }
+
+  if progress == 0 {
+    @shelf.retain((other, _) => other != id)
+  } else {
+    @shelf[id] = Bookmark { episode: progress, opinion: @opinion(id) else :liked }
+  }
+}
+
+pub fn Reader.themes_to(self, stance: Stance) -> List<Theme> {
+  claim every theme: Theme { result.has(theme) == (@stances.get(theme) == stance) }
+
+  @stances.keys().filter(theme => @stances.get(theme) == stance)
+}
+
+// The avoided theme that rules this one out, which is the theme itself or a broader one.
+pub fn Reader.avoided_over(self, theme: Theme) -> Theme? {
+  @themes_to(:avoid).first_where(broad => theme.implies(broad))
+}
+
+// The catalog as she may know it. Everything that the page shows is worked out from this.
+pub fn Reader.survey(self, catalog: [Series]) -> List<Glimpse> {
+  claim result.size == catalog.size
+
+  // No tag reaches her from past her own bookmark in that series, and no warning comes unasked.
+  claim every glimpse in result {
+    every tag in glimpse.tags { tag.from <= max(3, @progress(glimpse.listing.id)) }
+  }
+
+  claim every glimpse in result {
+    every warning in glimpse.warnings { @warnings.has(warning) }
+  }
+
+  catalog.map(one => one.glimpse(@progress(one.listing.id), @warnings.keys()))
+}

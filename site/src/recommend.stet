@@ -1,0 +1,130 @@
+// Sorts the catalog into what suits a reader, what nearly does and what doesn't. It works from
+// glimpses alone, and so can't be swayed by anything that she isn't allowed to know.
+import text_search
+import ./objections { Objection, is_acceptable, objection_to }
+import ./reader { Reader }
+import ./series { Glimpse, Series, differ_only_later, later_tags_change_nothing }
+import ./taste { Likeness }
+import ./themes { Theme }
+
+pub table Order | label: Str {
+  best_match    | "Best match"
+  most_free     | "Most free episodes"
+  shortest      | "Fewest left to read"
+  title         | "Title"
+}
+
+pub type Place = matching | near_miss | left_out
+
+// One series, with the case for and against it.
+pub data Pick {
+  glimpse: Glimpse,
+  objection: Objection?,
+  found: List<Theme>,  // These two divide up the themes that she's seeking.
+  missing: List<Theme>,
+  likenesses: List<Likeness>,
+}
+
+pub fn assess(glimpse: Glimpse, all: [Glimpse], reader: Reader) -> Pick {
+  sought = reader.themes_to(:seek)
+  Pick {
+    glimpse,
+    objection: objection_to(glimpse, reader),
+    found: sought.filter(theme => glimpse.has(theme)),
+    missing: sought.filter(theme => not glimpse.has(theme)),
+    likenesses: taste.likenesses(glimpse, all, reader),
+  }
+}
+
+pub fn Pick.place(self) -> Place {
+  if @objection is not none { return :left_out }
+  if @missing.is_empty() { return :matching }
+  if @found.is_empty() { :left_out } else { :near_miss }
+}
+
+// A series matches just when nothing rules it out and she knows it to have all that she's seeking.
+pub proof fn places_are_earned(glimpse: Glimpse, all: [Glimpse], reader: Reader) {
+  spec place = assess(glimpse, all, reader).place()
+  spec has_all = every theme, stance in reader.stances { stance != :seek or glimpse.has(theme) }
+  claim (place == :matching) == (is_acceptable(glimpse, reader) and has_all)
+  claim if place == :near_miss { is_acceptable(glimpse, reader) }
+}
+
+fn Pick.rank(self, order: Order) -> (Int, Text) {
+  listing = @glimpse.listing
+  match order {
+    :best_match => (-@likenesses.sum(likeness => likeness.points()), "")
+    :most_free => (-@glimpse.free_left(), "")
+    :shortest => (listing.episodes - @glimpse.progress, "")
+    :title => (0, listing.title.strip_prefix("The ") else listing.title)
+  }
+}
+
+// Each word has to be in the listing, or in a theme that she knows the series to have.
+fn is_found_by(glimpse: Glimpse, search: Str) -> Bool {
+  if search.is_blank() { return true }
+  listing = glimpse.listing
+  labels = Theme.all.filter(theme => glimpse.has(theme)).map(theme => theme.label).join(" ")
+  text = "{listing.title} {listing.creator} {listing.blurb} {labels}"
+  search.split(' ').all(word => text_search.contains(text, word))
+}
+
+pub data Results { matches: List<Pick>, near_misses: List<Pick>, left_out: List<Pick> }
+
+// Ties stay in the catalog's order.
+pub fn recommend(all: [Glimpse], reader: Reader, search: Str, order: Order) -> Results {
+  // Nothing that she wants to stay away from is put in front of her.
+  claim every pick in result.matches { is_acceptable(pick.glimpse, reader) }
+  claim every pick in result.near_misses { is_acceptable(pick.glimpse, reader) }
+
+  // And nothing that suits her is lost.
+  claim every glimpse in all {
+    pick = assess(glimpse, all, reader)
+    if search.is_blank() and pick.place() == :matching { result.matches.has(pick) }
+  }
+
+  found = all.filter(glimpse => is_found_by(glimpse, search))
+  picks = found.map(glimpse => assess(glimpse, all, reader)).sorted_by(pick => pick.rank(order))
+  Results {
+    matches: picks.filter(pick => pick.place() == :matching),
+    near_misses: picks.filter(pick => pick.place() == :near_miss),
+    left_out: picks.filter(pick => pick.place() == :left_out),
+  }
+}
+
+// The page's promise, from end to end. Rewrite what lies ahead of her in every series, and she gets
+// the same lists, in the same order, for the same reasons.
+pub proof fn spoilers_change_nothing(
+  catalog: [Series],
+  rewrite: [Series],
+  reader: Reader,
+  search: Str,
+  order: Order,
+) {
+  require catalog.size == rewrite.size
+  require every i in 0..catalog.size {
+    differ_only_later(
+      catalog[i],
+      rewrite[i],
+      reader.progress(catalog[i].listing.id),
+      reader.warnings.keys(),
+    )
+  }
+
+  claim identical(reader.survey(catalog), reader.survey(rewrite))
+  claim identical(
+    recommend(reader.survey(catalog), reader, search, order),
+    recommend(reader.survey(rewrite), reader, search, order),
+  )
+
+  prove every i in 0..catalog.size {
+    identical(reader.survey(catalog)[i], reader.survey(rewrite)[i])
+  } by {
+    later_tags_change_nothing(
+      catalog[i],
+      rewrite[i],
+      reader.progress(catalog[i].listing.id),
+      reader.warnings.keys(),
+    )
+  }
+}

@@ -1,0 +1,31 @@
+.cards {
+  display: grid;
+  grid-template-columns: repeat(auto-fill, minmax(min(16rem, 100%), 1fr));
+  gap: 1.1rem;
+  margin: 0;
+  padding: 0;
+  list-style: none;
+}
+
+.cards:empty { display: none }
+.panel { position: relative; display: flex; flex-direction: column; margin: 0; overflow: hidden }
+.body { display: flex; flex: 1; flex-direction: column; gap: 0.6rem; padding: 0.85rem 0.95rem 1rem }
+h3 { margin: 0; font-size: 1.1rem; line-height: 1.25 }
+p { margin: 0 }
+.byline { color: var(--muted-foreground); font-size: 0.8rem }
+.blurb { font-size: 0.875rem; line-height: 1.45 }
+
+.free {
+  position: absolute;
+  top: 0.6rem;
+  left: 0.6rem;
+  padding: 0.05rem 0.5rem;
+  border: 2px solid #221c33;
+  border-radius: 6px;
+  color: #221c33;
+  background: var(--highlight);
+  font-size: 0.75rem;
+  font-weight: 800;
+}
+
+.free.spent { background: #e6e2ec }

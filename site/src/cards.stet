@@ -1,0 +1,29 @@
+// A grid of recommended series.
+import ./recommend { Pick }
+
+pub view Cards(picks: [Pick], ...ul) {
+  <ul class="cards" ...>
+    for pick in picks key pick.glimpse.listing.id { <Card pick={pick}/> }
+  </ul>
+}
+
+view Card(pick: Pick) {
+  glimpse = pick.glimpse
+  listing = glimpse.listing
+
+  <li class="panel" data-series={listing.id}>
+    <div class="body">
+      <hgroup>
+        <h3>{listing.title}</h3>
+        <p class="byline">"{listing.creator} · {listing.episodes} episodes"</p>
+      </hgroup>
+      <span class="free" class.spent={glimpse.free_left() == 0}>
+        "{glimpse.free_left()} free left"
+      </span>
+      <p class="blurb">{listing.blurb}</p>
+      <ul class="tags" aria-label="Themes so far">
+        for tag in glimpse.tags key tag.theme { <li class="tag">{tag.theme.label}</li> }
+      </ul>
+    </div>
+  </li>
+}

@@ -1,0 +1,26 @@
+import test_tabs { open_tab }
+import ./browsing { matches, on_card }
+
+with test_tabs
+
+test "a newcomer sees every series, with only its opening tags" {
+  tab = open_tab("/")
+  expect matches(tab).size == 24 and tab.is_visible("24 series for you")
+  expect on_card(tab, "ninth-tail", ".tag") == ["Gumiho", "Comedy", "Office romance"]
+  expect on_card(tab, "ninth-tail", ".free") == ["15 free left"]
+}
+
+test "searching for a twist finds nothing, and searching for a premise does" {
+  tab = open_tab("/")
+  tab.type("Search", "betrayal")
+  expect matches(tab).is_empty()
+  tab.type("Search", "time loop")
+  expect matches(tab) == ["Last Train on Line 2"]
+}
+
+test "the order can be changed, and lasts through a reload" {
+  tab = open_tab("/")
+  tab.type("Order", "Most free episodes")
+  tab.reload()
+  expect matches(tab)[..3] == ["My Landlord Is a Cat", "Tower Delivery", "Rank F Janitor"]
+}

@@ -1,4 +1,5 @@
 // A grid of recommended series.
+import ./cover { Cover }
 import ./recommend { Pick }
 
 pub view Cards(picks: [Pick], ...ul) {
@@ -12,6 +13,7 @@ view Card(pick: Pick) {
   listing = glimpse.listing
 
   <li class="panel" data-series={listing.id}>
+    <Cover id={listing.id}/>
     <div class="body">
       <hgroup>
         <h3>{listing.title}</h3>

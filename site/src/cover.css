@@ -8,3 +8,4 @@
 }
 
 .emblem { width: 72px; height: 72px; stroke-width: 1.6 }
+.title { fill: none; stroke-linecap: round; stroke-linejoin: round }

@@ -1,6 +1,7 @@
-// Draws a series' cover: a sky, a disc with an emblem in it, and a landscape in front.
+// Draws a series' cover: a sky, a disc with an emblem in it, a landscape and its Korean title.
 import icons { Icon }
 import ./cover_art { Sky, art_for }
+import ./hangul
 
 pub view Cover(id: Str, ...svg) {
   art = art_for(id) else return
@@ -22,7 +23,15 @@ pub view Cover(id: Str, ...svg) {
     </g>
     <path d={art.scene.far} fill={colors.far}/>
     <path d={art.scene.near} fill={colors.near}/>
+    <Title strokes={hangul.lettering(art.korean_title)}/>
   </svg>
+}
+
+view Title(strokes: Str) {
+  <g class="title" transform="translate(17 60) skewY(-5) scale(0.335)">
+    <path d={strokes} stroke="currentColor" stroke-width="34" transform="translate(3 4)"/>
+    <path d={strokes} stroke="#fff" stroke-width="12"/>
+  </g>
 }
 
 view Weather(sky: Sky) {

@@ -59,36 +59,36 @@ const hills = "M0 200V140q40-34 90-2t100 12 110-18V200Z"
 
 pub type Sky = stars | rays | petals | rain
 
-pub data Art { colors: Colors, scene: Scene, sky: Sky, emblem: icons.Drawing }
+pub data Art { korean_title: Text, colors: Colors, scene: Scene, sky: Sky, emblem: icons.Drawing }
 
-fn art(colors: Colors, scene: Scene, sky: Sky, emblem: icons.Drawing) -> Art {
-  Art { colors, scene, sky, emblem }
+fn art(korean_title: Str, colors: Colors, scene: Scene, sky: Sky, emblem: icons.Drawing) -> Art {
+  Art { korean_title, colors, scene, sky, emblem }
 }
 
 pub table art_for(id: Str) -> Art? {
-  "midnight-pojangmacha" => art(:lantern, :city, :stars, icons.soup)
-  "ninth-tail"           => art(:orchid, :city, :petals, icons.paw_print)
-  "rank-f-janitor"       => art(:slime, :castle, :rays, icons.brush_cleaning)
-  "royal-taster"         => art(:lacquer, :palace, :petals, icons.cooking_pot)
-  "last-train"           => art(:midnight, :city, :rain, icons.tram_front)
-  "haenyeo-summer"       => art(:lagoon, :sea, :rays, icons.shell)
-  "villainess-audit"     => art(:frost, :castle, :stars, icons.crown)
-  "plum-blossom-blade"   => art(:blossom, :peaks, :petals, icons.sword)
-  "dokkaebi-realty"      => art(:persimmon, :village, :stars, icons.key_round)
-  "encore"               => art(:orchid, :city, :rays, icons.mic_vocal)
-  "orbit-kimchi"         => art(:midnight, :planet, :stars, icons.rocket)
-  "apartment-404"        => art(:ash, :city, :rain, icons.door_open)
-  "contract-spring"      => art(:blossom, :village, :petals, icons.flower_2)
-  "ten-ring"             => art(:lagoon, :peaks, :rays, icons.bow_arrow)
-  "cat-landlord"         => art(:persimmon, :city, :petals, icons.cat)
-  "museum-job"           => art(:celadon, :castle, :rays, icons.amphora)
-  "dear-unit"            => art(:frost, :city, :rain, icons.bot)
-  "hanyang-dead"         => art(:ash, :palace, :petals, icons.skull)
-  "shaman-intern"        => art(:lacquer, :peaks, :rays, icons.bell_ring)
-  "winter-letters"       => art(:midnight, :sea, :petals, icons.book_open_text)
-  "tower-delivery"       => art(:persimmon, :castle, :rays, icons.drumstick)
-  "glass-heiress"        => art(:slime, :city, :rain, icons.gem)
-  "tiger-post"           => art(:celadon, :peaks, :petals, icons.mail)
-  "rooftop-radio"        => art(:lantern, :village, :stars, icons.radio)
+  "midnight-pojangmacha" => art("심야 포차", :lantern, :city, :stars, icons.soup)
+  "ninth-tail"           => art("구미호 대리", :orchid, :city, :petals, icons.paw_print)
+  "rank-f-janitor"       => art("던전 청소부", :slime, :castle, :rays, icons.brush_cleaning)
+  "royal-taster"         => art("기미 나인", :lacquer, :palace, :petals, icons.cooking_pot)
+  "last-train"           => art("이호선 막차", :midnight, :city, :rain, icons.tram_front)
+  "haenyeo-summer"       => art("해녀의 여름", :lagoon, :sea, :rays, icons.shell)
+  "villainess-audit"     => art("악녀의 장부", :frost, :castle, :stars, icons.crown)
+  "plum-blossom-blade"   => art("매화 검객", :blossom, :peaks, :petals, icons.sword)
+  "dokkaebi-realty"      => art("도깨비 부동산", :persimmon, :village, :stars, icons.key_round)
+  "encore"               => art("다시 앙코르", :orchid, :city, :rays, icons.mic_vocal)
+  "orbit-kimchi"         => art("우주 김치", :midnight, :planet, :stars, icons.rocket)
+  "apartment-404"        => art("사백 사호", :ash, :city, :rain, icons.door_open)
+  "contract-spring"      => art("봄날의 계약", :blossom, :village, :petals, icons.flower_2)
+  "ten-ring"             => art("십점 만점", :lagoon, :peaks, :rays, icons.bow_arrow)
+  "cat-landlord"         => art("고양이 집주인", :persimmon, :city, :petals, icons.cat)
+  "museum-job"           => art("청자 도둑", :celadon, :castle, :rays, icons.amphora)
+  "dear-unit"            => art("칠호의 편지", :frost, :city, :rain, icons.bot)
+  "hanyang-dead"         => art("한양의 망자", :ash, :palace, :petals, icons.skull)
+  "shaman-intern"        => art("고삼 무당", :lacquer, :peaks, :rays, icons.bell_ring)
+  "winter-letters"       => art("강릉 편지", :midnight, :sea, :petals, icons.book_open_text)
+  "tower-delivery"       => art("타워 배달", :persimmon, :castle, :rays, icons.drumstick)
+  "glass-heiress"        => art("유리 상속녀", :slime, :city, :rain, icons.gem)
+  "tiger-post"           => art("호랑이 우체부", :celadon, :peaks, :petals, icons.mail)
+  "rooftop-radio"        => art("옥탑 라디오", :lantern, :village, :stars, icons.radio)
   else                   => none
 }

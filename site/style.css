@@ -19,7 +19,12 @@
 body { background: var(--paper) }
 h1, h2, h3 { font-weight: 800; letter-spacing: -0.02em }
 
-.shell > header { background: var(--panel); border-bottom: 2px solid var(--ink) }
+.shell > header {
+  padding-inline: max(clamp(1rem, 3vw, 2rem), 50% - 40rem);
+  border-bottom: 2px solid var(--ink);
+  background: var(--panel);
+}
+
 .shell > main { width: 100%; max-width: 84rem; margin-inline: auto; padding: 1.5rem clamp(1rem, 3vw, 2rem) 4rem }
 .brand { font-weight: 800; letter-spacing: -0.02em }
 
@@ -42,3 +47,8 @@ h1, h2, h3 { font-weight: 800; letter-spacing: -0.02em }
 
 .tag.seek { color: var(--seek); background: var(--seek-fill) }
 .tag.warn { color: var(--warn); background: var(--warn-fill) }
+
+.field { display: grid; gap: 0.3rem; align-content: start; min-width: 0 }
+.field label { font-size: 0.875rem; font-weight: 700 }
+.picker-seek .chip { color: var(--seek); background: var(--seek-fill) }
+.picker-avoid .chip { color: var(--avoid); background: var(--avoid-fill) }

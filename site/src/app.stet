@@ -1,6 +1,7 @@
 // The frame round every screen.
 import icons { Icon }
 import router
+import widgets/tooltips
 import ./finder
 
 pub view Layout(children: view()) {
@@ -18,6 +19,7 @@ pub view Layout(children: view()) {
       </nav>
     </header>
     <main>children()</main>
+    <tooltips.Tooltips/>
   </div>
 }
 

@@ -1,8 +1,17 @@
 // Steps and questions that the page tests share.
-import test_tabs { BrowserTab, css }
+import test_tabs { BrowserTab, css, role }
 
 pub fn matches(tab: BrowserTab) -> List<Text> { tab.texts(css("#matches h3")) }
 
 pub fn on_card(tab: BrowserTab, id: Str, part: Str) -> List<Text> {
   tab.texts(css("[data-series={id}] {part}"))
 }
+
+pub fn pick(tab: BrowserTab, field: Str, theme: Str) {
+  tab.type(field, theme)
+  tab.click(role(:option, theme))
+  tab.press("escape")
+}
+
+// The number beside a theme in the tree.
+pub fn count_of(tab: BrowserTab, theme: Str) -> Text { tab.texts(css("[data-theme={theme}]"))[0] }

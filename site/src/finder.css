@@ -1,5 +1,20 @@
-.results { display: grid; gap: 1rem; align-content: start; min-width: 0 }
+.finder { display: grid; grid-template-columns: 17.5rem minmax(0, 1fr); gap: 1.25rem; align-items: start }
+
+aside { position: sticky; top: 4.5rem; max-height: calc(100dvh - 5.5rem); padding: 0.75rem 0.5rem; overflow: auto }
+aside h2 { margin: 0 0.5rem; font-size: 1.1rem }
+aside p { margin: 0.1rem 0.5rem 0.5rem; color: var(--muted-foreground); font-size: 0.8rem }
+.unfold { display: none }
+
+.results { display: grid; grid-template-columns: minmax(0, 1fr); gap: 1rem; outline: none }
 .results > header { display: flex; flex-wrap: wrap; align-items: center; gap: 0.5rem }
-.results > header h2 { flex: 100 0 auto; margin: 0; font-size: 1.4rem }
-.results > header input { flex: 1 1 14rem; width: 0 }
-.results > header select { width: auto }
+.results > header input { flex: 1 1 11rem; width: 0 }
+.results > header select { width: 9.5rem }
+.total { display: flex; flex: 5 0 16rem; align-items: baseline; gap: 0.75rem }
+.total h2 { margin: 0; font-size: 1.4rem }
+
+@media (width < 52rem) {
+  .finder { grid-template-columns: minmax(0, 1fr); gap: 0.75rem }
+  aside { position: static; max-height: none; padding: 0.25rem }
+  aside h2, aside:not(.open) .folded { display: none }
+  .unfold { display: flex; justify-content: space-between; width: 100%; font-weight: 700 }
+}

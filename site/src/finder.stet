@@ -1,26 +1,64 @@
-// The first screen, with the recommendations.
+// The first screen, with the filters and the recommendations.
+import icons { Icon }
 import ./app { Layout }
 import ./cards { Cards }
+import ./filters { Filters }
 import ./library
-import ./recommend { Order, recommend }
+import ./recommend { Order, Results, recommend }
+import ./theme_tree { ThemeTree }
 
 view Finder(edit search: Text = "", edit order: Order = :best_match) at "/" in Layout {
   live results = recommend(library.glimpses, library.reader, @search, @order)
 
+  fn clear() {
+    @search = ""
+    library.clear_filters()
+  }
+
   <title>"Comics Without Spoilers"</title>
-  <div class="results">
-    <header>
-      <h2 id="total" aria-live="polite">"{@results.matches.size} series for you"</h2>
-      <input
-        type="search"
-        aria-label="Search"
-        placeholder="Title, creator or theme"
-        value={edit @search}
-      />
-      <select aria-label="Order" value={edit @order}>
-        for choice in Order.all { <option value={choice.name}>{choice.label}</option> }
-      </select>
-    </header>
-    <Cards id="matches" picks={@results.matches}/>
+  <div class="finder">
+    <Themes results={@results}/>
+    <div class="results" tabindex="-1">
+      <Filters/>
+      <header>
+        <div class="total">
+          <h2 aria-live="polite">"{@results.matches.size} series for you"</h2>
+          if library.reader.has_filters() or not @search.is_empty() {
+            <button class="link" on.click={clear()}>"Clear filters"</button>
+          }
+        </div>
+        <input
+          type="search"
+          aria-label="Search"
+          placeholder="Title, creator or theme"
+          value={edit @search}
+        />
+        <select aria-label="Order" value={edit @order}>
+          for choice in Order.all { <option value={choice.name}>{choice.label}</option> }
+        </select>
+      </header>
+      if @results.matches.is_empty() {
+        <p class="empty">
+          "Nothing fits all of that, going by the episodes that you can know about."
+        </p>
+      }
+      <Cards id="matches" picks={@results.matches}/>
+    </div>
   </div>
+}
+
+// On a narrow screen, the tree is folded away behind a button.
+view Themes(results: Results) {
+  var is_open = false
+
+  <aside class="panel" class.open={@is_open}>
+    <h2>"Themes"</h2>
+    <button class="ghost unfold" aria-expanded={@is_open} on.click={@is_open = not @is_open}>
+      "Browse themes" <Icon name={if @is_open { icons.chevron_up } else { icons.chevron_down }}/>
+    </button>
+    <div class="folded">
+      <p>"The counts leave out whatever you haven't reached."</p>
+      <ThemeTree results={results}/>
+    </div>
+  </aside>
 }

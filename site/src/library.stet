@@ -2,9 +2,22 @@
 // here, as glimpses.
 import storage
 import ./catalog
-import ./reader { Reader }
+import ./reader { Reader, Stance }
+import ./themes { Theme }
 
 live saved = storage.slot("reader", Reader {})
 
 pub live reader = @saved.value
 pub live glimpses = @reader.survey(catalog.all)
+
+pub fn toggle_stance(theme: Theme, stance: Stance) { @saved.change(it => it.toggle(theme, stance)) }
+
+pub fn set_min_free(count: Size) { @saved.change(it => it.min_free = count) }
+
+// Her warnings aren't filters, and stay on.
+pub fn clear_filters() {
+  @saved.change(it => {
+    it.stances.clear()
+    it.min_free = 0
+  })
+}

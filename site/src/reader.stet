@@ -44,6 +44,15 @@ pub fn Reader.read_to(edit self, id: Str, progress: Progress) {
   }
 }
 
+// Takes this stance on a theme in place of any other, or gives it up if she already has it.
+pub fn Reader.toggle(edit self, theme: Theme, stance: Stance) {
+  was_taken = @stances.get(theme) == stance
+  @stances.retain((other, _) => other != theme)
+  if not was_taken { @stances[theme] = stance }
+}
+
+pub fn Reader.has_filters(self) -> Bool { not @stances.is_empty() or @min_free > 0 }
+
 pub fn Reader.themes_to(self, stance: Stance) -> List<Theme> {
   claim every theme: Theme { result.has(theme) == (@stances.get(theme) == stance) }
 

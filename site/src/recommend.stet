@@ -71,6 +71,11 @@ fn is_found_by(glimpse: Glimpse, search: Str) -> Bool {
 
 pub data Results { matches: List<Pick>, near_misses: List<Pick>, left_out: List<Pick> }
 
+// How many matches she knows to have a theme, which is how many would be left if she sought it too.
+pub fn Results.count_with(self, theme: Theme) -> Int {
+  @matches.count(pick => pick.glimpse.has(theme))
+}
+
 // Ties stay in the catalog's order.
 pub fn recommend(all: [Glimpse], reader: Reader, search: Str, order: Order) -> Results {
   // Nothing that she wants to stay away from is put in front of her.

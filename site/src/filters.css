@@ -1,0 +1,11 @@
+.filters {
+  display: grid;
+  grid-template-columns: repeat(auto-fit, minmax(12rem, 1fr));
+  gap: 0.6rem 1.25rem;
+  padding: 0.75rem 1rem 0.9rem;
+}
+
+.caption { display: flex; align-items: baseline; justify-content: space-between }
+output { font-size: 0.875rem; font-weight: 800; line-height: 1 }
+input[type=range] { width: 100%; height: 2.2rem; margin: 0 }
+.alert { margin: 0 }

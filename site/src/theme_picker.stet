@@ -1,0 +1,36 @@
+// A field in which themes are picked by typing, and shown as chips.
+import text_search
+import widgets/combobox { MultiSelect, Option }
+import ./themes { Theme }
+
+// `on.toggle` hears of each theme that's added or removed.
+pub view ThemePicker(
+  id: HtmlName,
+  label: Str,
+  placeholder: Str,
+  chosen: [Theme],
+  on.toggle: Theme,
+) {
+  var typed = ""
+  live offered = Theme.all.filter(theme => text_search.contains(theme.label, @typed.trim()))
+
+  fn change(options: [Option]) {
+    changed = Theme.all.filter(theme => chosen.has(theme) != options.has(option_for(theme)))
+    for theme in changed { on.toggle(theme) }
+  }
+
+  <div class="field picker-{id}">
+    <label for={id}>{label}</label>
+    <MultiSelect
+      id={id}
+      placeholder={if chosen.is_empty() { placeholder }}
+      no_options="No theme has that name."
+      chosen={chosen.map(option_for)}
+      options={@offered.map(option_for)}
+      on.search={@typed = value}
+      on.change={change(value)}
+    />
+  </div>
+}
+
+fn option_for(theme: Theme) -> Option { Option { value: theme.name, label: theme.label } }

@@ -1,5 +1,6 @@
 // A grid of recommended series.
 import ./cover { Cover }
+import ./reasons { Reasons }
 import ./recommend { Pick }
 
 pub view Cards(picks: [Pick], ...ul) {
@@ -24,8 +25,12 @@ view Card(pick: Pick) {
       </span>
       <p class="blurb">{listing.blurb}</p>
       <ul class="tags" aria-label="Themes so far">
-        for tag in glimpse.tags key tag.theme { <li class="tag">{tag.theme.label}</li> }
+        for tag in glimpse.tags key tag.theme {
+          is_sought = pick.found.any(theme => tag.theme.implies(theme))
+          <li class="tag" class.seek={is_sought}>{tag.theme.label}</li>
+        }
       </ul>
+      <Reasons pick={pick}/>
     </div>
   </li>
 }

@@ -11,6 +11,7 @@ aside p { margin: 0.1rem 0.5rem 0.5rem; color: var(--muted-foreground); font-siz
 .results > header select { width: 9.5rem }
 .total { display: flex; flex: 5 0 16rem; align-items: baseline; gap: 0.75rem }
 .total h2 { margin: 0; font-size: 1.4rem }
+.near { margin: 1rem 0 0; font-size: 1.2rem }
 
 @media (width < 52rem) {
   .finder { grid-template-columns: minmax(0, 1fr); gap: 0.75rem }

@@ -4,6 +4,7 @@ import ./app { Layout }
 import ./cards { Cards }
 import ./filters { Filters }
 import ./library
+import ./reasons { LeftOut }
 import ./recommend { Order, Results, recommend }
 import ./theme_tree { ThemeTree }
 
@@ -43,6 +44,11 @@ view Finder(edit search: Text = "", edit order: Order = :best_match) at "/" in L
         </p>
       }
       <Cards id="matches" picks={@results.matches}/>
+      if not @results.near_misses.is_empty() {
+        <h2 class="near">"{@results.near_misses.size} with some of what you're looking for"</h2>
+        <Cards id="near-misses" picks={@results.near_misses}/>
+      }
+      if not @results.left_out.is_empty() { <LeftOut picks={@results.left_out}/> }
     </div>
   </div>
 }

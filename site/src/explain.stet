@@ -1,0 +1,46 @@
+// Puts the case for and against a series into words.
+import ./recommend { Pick }
+import ./series { Tag }
+import ./taste { narrowest }
+import ./themes { Theme }
+
+// Gives "Food", "Food and Pets" or "Food, Pets and Music".
+pub fn listed(themes: [Theme], conjunction: Str = "and") -> Text {
+  var labels: List<Text> = themes.map(theme => theme.label)
+  last = labels.pop() else return ""
+  if labels.is_empty() { last } else { "{labels.join(", ")} {conjunction} {last}" }
+}
+
+fn through(theme: Theme, tag: Tag) -> Text {
+  if tag.theme == theme { return "{theme.label}, from episode {tag.from}" }
+  "{theme.label}: {tag.theme.label}, from episode {tag.from}"
+}
+
+// Where each theme that she's seeking first turns up.
+pub fn found(pick: Pick) -> List<Text> {
+  pick.found.filter_map(theme => pick.glimpse.tag_under(theme).map(tag => through(theme, tag)))
+}
+
+// The words are the same whether or not the theme comes later.
+pub fn missing(pick: Pick) -> Text? {
+  if pick.missing.is_empty() { return none }
+  "No {listed(pick.missing, conjunction: "or")} as of episode {pick.glimpse.horizon()}"
+}
+
+pub fn likeness(pick: Pick) -> Text? {
+  best = try pick.likenesses.first()
+  aside = if best.opinion == :loved { ", which you love" } else { "" }
+  "Shares {listed(narrowest(best.shared))} with {best.title}{aside}"
+}
+
+pub fn objection(pick: Pick) -> Text? {
+  match try pick.objection {
+    :avoided(theme, tag) => "You're avoiding {through(theme, tag)}"
+    :warned(theme) => "Your warning for {theme.label} applies somewhere in the run"
+    :dropped => "You dropped it"
+    :finished => "You've read it all"
+    :too_few_free if pick.glimpse.free_left() == 0 => "No free episodes left"
+    :too_few_free =>
+      "Only {pick.glimpse.free_left().with_noun("free episode", "free episodes")} left"
+  }
+}

@@ -1,0 +1,23 @@
+.reasons {
+  display: grid;
+  gap: 0.25rem;
+  margin: 0;
+  padding: 0.6rem 0 0;
+  border-top: 1px dashed var(--input);
+  font-size: 0.8125rem;
+  line-height: 1.35;
+}
+
+.reasons:empty { display: none }
+li { display: flex; gap: 0.4rem; margin: 0 }
+li :global(svg) { flex: none; margin-top: 0.1em }
+.found { color: var(--seek) }
+.against { color: var(--avoid) }
+.alike { color: var(--primary-text) }
+
+details { padding: 0.25rem 1rem }
+summary { padding-block: 0.5rem; font-weight: 700 }
+dl { display: block; margin: 0 }
+dl > div { display: flex; flex-wrap: wrap; gap: 0 1rem; padding-block: 0.45rem; border-top: 1px solid var(--border) }
+dt { flex: 0 0 16rem; color: var(--foreground); font-weight: 600 }
+dd { margin: 0; color: var(--muted-foreground) }

@@ -1,0 +1,34 @@
+// Why a series is or isn't recommended.
+import icons { Icon }
+import ./explain
+import ./recommend { Pick }
+
+pub view Reasons(pick: Pick) {
+  <ul class="reasons" aria-label="Reasons">
+    if explain.objection(pick) is some(text) {
+      <li class="against"><Icon name={icons.ban}/>{text}</li>
+    }
+    for text in explain.found(pick) { <li class="found"><Icon name={icons.check}/>{text}</li> }
+    if explain.missing(pick) is some(text) {
+      <li class="muted"><Icon name={icons.minus}/>{text}</li>
+    }
+    if explain.likeness(pick) is some(text) {
+      <li class="alike"><Icon name={icons.sparkles}/>{text}</li>
+    }
+  </ul>
+}
+
+pub view LeftOut(picks: [Pick]) {
+  <details id="left-out" class="panel">
+    <summary>"{picks.size} left out, and why"</summary>
+    <dl>
+      for pick in picks key pick.glimpse.listing.id {
+        listing = pick.glimpse.listing
+        <div data-series={listing.id}>
+          <dt>{listing.title}</dt>
+          <dd>{explain.objection(pick) else explain.missing(pick) else ""}</dd>
+        </div>
+      }
+    </dl>
+  </details>
+}

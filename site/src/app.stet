@@ -3,6 +3,7 @@ import icons { Icon }
 import router
 import widgets/tooltips
 import ./finder
+import ./series_page
 
 pub view Layout(children: view()) {
   live section = router.segments().first() else ""

@@ -29,3 +29,10 @@ p { margin: 0 }
 }
 
 .free.spent { background: #e6e2ec }
+
+/* The title's link covers the whole card. */
+h3 a { color: inherit; outline: none; text-decoration: none }
+h3 a::after { content: ""; position: absolute; inset: 0; z-index: 1 }
+.panel { isolation: isolate; transition: translate 0.12s, box-shadow 0.12s }
+.panel:hover { translate: -2px -2px; box-shadow: 5px 5px 0 var(--ink) }
+.panel:has(a:focus-visible) { outline: 3px solid var(--primary); outline-offset: 2px }

@@ -17,7 +17,7 @@ view Card(pick: Pick) {
     <Cover id={listing.id}/>
     <div class="body">
       <hgroup>
-        <h3>{listing.title}</h3>
+        <h3><a href="/series/{listing.id}">{listing.title}</a></h3>
         <p class="byline">"{listing.creator} · {listing.episodes} episodes"</p>
       </hgroup>
       <span class="free" class.spent={glimpse.free_left() == 0}>

@@ -9,6 +9,7 @@ pub view Cover(id: Str, ...svg) {
   <svg
     class="cover"
     viewBox="0 0 300 200"
+    preserveAspectRatio="xMidYMax"
     aria-hidden="true"
     style.--zenith={colors.zenith}
     style.--horizon={colors.horizon}

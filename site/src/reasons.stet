@@ -25,7 +25,7 @@ pub view LeftOut(picks: [Pick]) {
       for pick in picks key pick.glimpse.listing.id {
         listing = pick.glimpse.listing
         <div data-series={listing.id}>
-          <dt>{listing.title}</dt>
+          <dt><a href="/series/{listing.id}">{listing.title}</a></dt>
           <dd>{explain.objection(pick) else explain.missing(pick) else ""}</dd>
         </div>
       }

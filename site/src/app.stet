@@ -1,6 +1,7 @@
 // The frame round every screen.
 import icons { Icon }
 import router
+import widgets/dialog
 import widgets/tooltips
 import ./finder
 import ./series_page
@@ -20,6 +21,7 @@ pub view Layout(children: view()) {
       </nav>
     </header>
     <main>children()</main>
+    <dialog.ConfirmDialog/>
     <tooltips.Tooltips/>
   </div>
 }

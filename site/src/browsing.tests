@@ -15,3 +15,13 @@ pub fn pick(tab: BrowserTab, field: Str, theme: Str) {
 
 // The number beside a theme in the tree.
 pub fn count_of(tab: BrowserTab, theme: Str) -> Text { tab.texts(css("[data-theme={theme}]"))[0] }
+
+// Leaves the tab on the series' page.
+pub fn read_to(tab: BrowserTab, id: Str, episode: Int) {
+  tab.visit("/series/{id}")
+  tab.type("Last episode read", "{episode}")
+  tab.click("Save")
+  if tab.is_visible("Yes, I have") { tab.click("Yes, I have") }
+}
+
+pub fn timeline(tab: BrowserTab) -> List<Text> { tab.texts(css(".timeline b")) }

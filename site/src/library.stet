@@ -2,13 +2,22 @@
 // here, as glimpses.
 import storage
 import ./catalog
-import ./reader { Reader, Stance }
+import ./reader { Opinion, Reader, Stance }
+import ./series { Progress }
 import ./themes { Theme }
 
 live saved = storage.slot("reader", Reader {})
 
 pub live reader = @saved.value
 pub live glimpses = @reader.survey(catalog.all)
+
+pub fn read_to(id: Str, progress: Progress) { @saved.change(it => it.read_to(id, progress)) }
+
+pub fn set_opinion(id: Str, opinion: Opinion) {
+  @saved.change(it => {
+    if edit it.shelf.get(id) is some(bookmark) { bookmark.opinion = opinion }
+  })
+}
 
 pub fn toggle_stance(theme: Theme, stance: Stance) { @saved.change(it => it.toggle(theme, stance)) }
 

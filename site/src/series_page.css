@@ -12,9 +12,10 @@ dl > div { display: block }
 dt { color: var(--muted-foreground); font-size: 0.8rem }
 dd { margin: 0; font-size: 1.5rem; font-weight: 800; line-height: 1.2 }
 
+.below { display: grid; grid-template-columns: 20rem minmax(0, 1fr); gap: 1.25rem; align-items: start }
 section { display: grid; gap: 1rem; align-content: start; padding: 1.1rem 1.25rem 1.35rem }
 
 @media (width < 52rem) {
-  header { grid-template-columns: minmax(0, 1fr) }
+  header, .below { grid-template-columns: minmax(0, 1fr) }
   .about { padding-inline: 1.25rem }
 }

@@ -1,5 +1,6 @@
 // One series, as far as the reader has got with it.
 import ./app { Layout, NotFound }
+import ./bookmark { BookmarkForm, NextEpisode, Opinions }
 import ./cover { Cover }
 import ./library
 import ./reasons { Reasons }
@@ -12,7 +13,15 @@ view SeriesPage(id: Text) at "/series/{id}" in Layout {
     <title>"{glimpse.listing.title} · Comics Without Spoilers"</title>
     <article>
       <Introduction glimpse={glimpse}/>
-      <StorySoFar glimpse={glimpse}/>
+      <div class="below">
+        <section class="panel">
+          <h2>"Your bookmark"</h2>
+          <NextEpisode glimpse={glimpse} class="primary"/>
+          <BookmarkForm glimpse={glimpse}/>
+          <Opinions listing={glimpse.listing}/>
+        </section>
+        <StorySoFar glimpse={glimpse}/>
+      </div>
     </article>
   } else {
     <NotFound/>

@@ -26,6 +26,7 @@ h1, h2, h3 { font-weight: 800; letter-spacing: -0.02em }
 }
 
 .shell > main { width: 100%; max-width: 84rem; margin-inline: auto; padding: 1.5rem clamp(1rem, 3vw, 2rem) 4rem }
+.shell > main > .alert { margin-bottom: 1rem }
 .brand { font-weight: 800; letter-spacing: -0.02em }
 
 /* A box with an inked edge, like a panel in a comic. */
@@ -46,9 +47,14 @@ h1, h2, h3 { font-weight: 800; letter-spacing: -0.02em }
 }
 
 .tag.seek { color: var(--seek); background: var(--seek-fill) }
-.tag.warn { color: var(--warn); background: var(--warn-fill) }
 
 .field { display: grid; gap: 0.3rem; align-content: start; min-width: 0 }
 .field label { font-size: 0.875rem; font-weight: 700 }
 .picker-seek .chip { color: var(--seek); background: var(--seek-fill) }
 .picker-avoid .chip { color: var(--avoid); background: var(--avoid-fill) }
+.picker-warn .chip { color: var(--warn); background: var(--warn-fill) }
+
+/* A screen that's one column. */
+.page { display: grid; grid-template-columns: minmax(0, 1fr); gap: 1.25rem; max-width: 66rem; margin-inline: auto }
+.page h1 { margin: 0; font-size: clamp(1.6rem, 3vw, 2.2rem); line-height: 1.1 }
+.page > hgroup p { max-width: 44rem; margin-top: 0.5rem; font-size: 1rem }

@@ -4,7 +4,9 @@ import router
 import widgets/dialog
 import widgets/tooltips
 import ./finder
+import ./library
 import ./series_page
+import ./warnings
 
 pub view Layout(children: view()) {
   live section = router.segments().first() else ""
@@ -18,9 +20,19 @@ pub view Layout(children: view()) {
         <a href="/" aria-current={if @section == "" { "page" }}>
           <Icon name={icons.compass}/>"Find"
         </a>
+        <a href="/warnings" aria-current={if @section == "warnings" { "page" }}>
+          <Icon name={icons.triangle_alert}/>"Warnings"
+        </a>
       </nav>
     </header>
-    <main>children()</main>
+    <main>
+      if library.is_unreadable {
+        <p class="alert warning" role="alert">
+          "What this browser had saved couldn't be read, so your shelf is empty and your warnings are off."
+        </p>
+      }
+      children()
+    </main>
     <dialog.ConfirmDialog/>
     <tooltips.Tooltips/>
   </div>

@@ -1,6 +1,6 @@
 .filters {
   display: grid;
-  grid-template-columns: repeat(auto-fit, minmax(12rem, 1fr));
+  grid-template-columns: 3fr 3fr 2fr;
   gap: 0.6rem 1.25rem;
   padding: 0.75rem 1rem 0.9rem;
 }
@@ -9,3 +9,6 @@
 output { font-size: 0.875rem; font-weight: 800; line-height: 1 }
 input[type=range] { width: 100%; height: 2.2rem; margin: 0 }
 .alert { margin: 0 }
+.reach { grid-column: 1 / -1; max-width: none; margin: 0; color: var(--muted-foreground); font-size: 0.8rem }
+
+@media (width < 62rem) { .filters { grid-template-columns: minmax(0, 1fr) } }

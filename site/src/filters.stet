@@ -1,4 +1,5 @@
 // The bar above the results, with what a reader is seeking and avoiding.
+import ./explain
 import ./library
 import ./theme_picker { ThemePicker }
 
@@ -36,6 +37,7 @@ pub view Filters() {
         on.input={library.set_min_free(value)}
       />
     </div>
+    <Reach/>
   </div>
   for theme in @reader.themes_to(:seek) {
     broad = @reader.avoided_over(theme) else continue
@@ -43,4 +45,22 @@ pub view Filters() {
       "Nothing can match, because {theme.label} comes under {broad.label}, which you're avoiding."
     </p>
   }
+}
+
+// Nobody should take an avoided theme for a promise about the whole run.
+view Reach() {
+  warnings = library.reader.warnings.keys()
+  is_avoiding = not library.reader.themes_to(:avoid).is_empty()
+
+  if warnings.is_empty() and not is_avoiding { return }
+  <p class="reach">
+    if is_avoiding {
+      "Avoiding covers only the episodes that you can know about. "
+    }
+    if warnings.is_empty() {
+      "To check whole runs, " <a href="/warnings">"turn on a warning"</a> "."
+    } else {
+      "Whole runs are checked for " <a href="/warnings">{explain.listed(warnings)}</a> "."
+    }
+  </p>
 }

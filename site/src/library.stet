@@ -2,13 +2,14 @@
 // here, as glimpses.
 import storage
 import ./catalog
-import ./reader { Opinion, Reader, Stance }
+import ./reader { Opinion, Reader, Response, Stance }
 import ./series { Progress }
 import ./themes { Theme }
 
 live saved = storage.slot("reader", Reader {})
 
 pub live reader = @saved.value
+pub live is_unreadable = @saved.is_unreadable
 pub live glimpses = @reader.survey(catalog.all)
 
 pub fn read_to(id: Str, progress: Progress) { @saved.change(it => it.read_to(id, progress)) }
@@ -20,6 +21,10 @@ pub fn set_opinion(id: Str, opinion: Opinion) {
 }
 
 pub fn toggle_stance(theme: Theme, stance: Stance) { @saved.change(it => it.toggle(theme, stance)) }
+
+pub fn set_warning(theme: Theme, response: Response?) {
+  @saved.change(it => it.set_warning(theme, response))
+}
 
 pub fn set_min_free(count: Size) { @saved.change(it => it.min_free = count) }
 

@@ -51,6 +51,19 @@ pub fn Reader.toggle(edit self, theme: Theme, stance: Stance) {
   if not was_taken { @stances[theme] = stance }
 }
 
+// With none, she opts out of the warning.
+pub fn Reader.set_warning(edit self, theme: Theme, response: Response?) {
+  claim @warnings.get(theme) == response
+  claim every other: Theme {
+    other == theme or @warnings.get(other) == (old @warnings).get(other)
+  }
+
+  match response {
+    some(chosen) => @warnings[theme] = chosen
+    none => @warnings.retain((other, _) => other != theme)
+  }
+}
+
 pub fn Reader.has_filters(self) -> Bool { not @stances.is_empty() or @min_free > 0 }
 
 pub fn Reader.themes_to(self, stance: Stance) -> List<Theme> {

@@ -13,6 +13,7 @@ li { display: flex; gap: 0.4rem; margin: 0 }
 li :global(svg) { flex: none; margin-top: 0.1em }
 .found { color: var(--seek) }
 .against { color: var(--avoid) }
+.warned { padding: 0.25rem 0.45rem; border-radius: 6px; color: var(--warn); background: var(--warn-fill); font-weight: 600 }
 .alike { color: var(--primary-text) }
 
 details { padding: 0.25rem 1rem }

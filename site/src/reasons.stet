@@ -8,6 +8,9 @@ pub view Reasons(pick: Pick) {
     if explain.objection(pick) is some(text) {
       <li class="against"><Icon name={icons.ban}/>{text}</li>
     }
+    if explain.warning(pick) is some(text) {
+      <li class="warned"><Icon name={icons.triangle_alert}/>{text}</li>
+    }
     for text in explain.found(pick) { <li class="found"><Icon name={icons.check}/>{text}</li> }
     if explain.missing(pick) is some(text) {
       <li class="muted"><Icon name={icons.minus}/>{text}</li>

@@ -1,8 +1,6 @@
-article { display: grid; grid-template-columns: minmax(0, 1fr); gap: 1.25rem; max-width: 66rem; margin-inline: auto }
 header { display: grid; grid-template-columns: 4fr 5fr; overflow: hidden }
 header .banner { height: 100% }
 .about { display: grid; gap: 0.9rem; align-content: center; padding: 1.25rem 1.75rem }
-h1 { margin: 0; font-size: clamp(1.6rem, 3vw, 2.2rem); line-height: 1.1 }
 h2 { margin: 0; font-size: 1.2rem }
 p { margin: 0 }
 .blurb { font-size: 1.05rem }

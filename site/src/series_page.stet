@@ -11,7 +11,7 @@ import ./timeline { Timeline }
 view SeriesPage(id: Text) at "/series/{id}" in Layout {
   if library.glimpses.first_where(it => it.listing.id == id) is some(glimpse) {
     <title>"{glimpse.listing.title} · Comics Without Spoilers"</title>
-    <article>
+    <article class="page">
       <Introduction glimpse={glimpse}/>
       <div class="below">
         <section class="panel">

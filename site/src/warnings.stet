@@ -1,0 +1,83 @@
+// The screen on which a reader opts into warnings, which are the only way to look past a bookmark.
+import ./app { Layout }
+import ./library
+import ./reader { Response }
+import ./theme_picker { ThemePicker }
+import ./themes { Theme }
+
+const choices: List<(Text, Response?)> = [("Off", none), ("Flag", :flag), ("Hide", :hide)]
+
+view Warnings() at "/warnings" in Layout {
+  <title>"Warnings · Comics Without Spoilers"</title>
+  <div class="page">
+    <hgroup>
+      <h1>"Some things are worth a spoiler"</h1>
+      <p>
+        "A warning is checked across a series' whole run, even past your bookmark. "
+        "It tells you that the theme comes up, but not when or how. "
+        <b>"Flag"</b>
+        " marks those series, and "
+        <b>"Hide"</b>
+        " keeps them out of your recommendations."
+      </p>
+    </hgroup>
+    <div class="families">
+      for broad in themes.sensitive {
+        <section class="panel" aria-label={broad.label}>
+          <Warning theme={broad} class="broad"/>
+          for narrow in broad.children() { <Warning theme={narrow}/> }
+        </section>
+      }
+      <OtherWarnings/>
+    </div>
+  </div>
+}
+
+view OtherWarnings() {
+  live chosen = library.reader.warnings.keys()
+
+  <section class="panel others">
+    <ThemePicker
+      id="warn"
+      label="Any theme can be a warning"
+      placeholder="Love triangle, infidelity…"
+      chosen={@chosen}
+      on.toggle={library.set_warning(value, if @chosen.has(value) { none } else { :flag })}
+    />
+    for theme in @chosen if not theme.is_sensitive() { <Warning theme={theme}/> }
+  </section>
+}
+
+view Warning(theme: Theme, ...div) {
+  <div class="setting" data-warning={theme.name} ...>
+    <span><b>{theme.label}</b><small>{effect_of(theme)}</small></span>
+    <div class="segmented" role="group" aria-label="Warning for {theme.label}">
+      for (label, response) in choices key label {
+        <button
+          class.on={response is not none}
+          aria-label="{label}: {theme.label}"
+          aria-pressed={library.reader.warnings.get(theme) == response}
+          on.click={library.set_warning(theme, response)}
+        >
+          {label}
+        </button>
+      }
+    </div>
+  </div>
+}
+
+// A warning that's off has no count, since even that would say something about what's coming.
+fn effect_of(theme: Theme) -> Text {
+  warnings = library.reader.warnings
+  if not warnings.has(theme) {
+    broad = warnings.keys().first_where(other => theme.implies(other)) else return ""
+    return "Covered by {broad.label}"
+  }
+
+  count = library.glimpses.count(glimpse => glimpse.warnings.has(theme))
+  if library.reader.avoided_over(theme) is some(avoided) {
+    return "In {count} series, hidden since you're avoiding {avoided.label}"
+  }
+
+  "In {count} series"
+}

@@ -2,10 +2,12 @@
 import icons { Icon }
 import router
 import widgets/dialog
+import widgets/toasts
 import widgets/tooltips
 import ./finder
 import ./library
 import ./series_page
+import ./shelf
 import ./warnings
 
 pub view Layout(children: view()) {
@@ -19,6 +21,9 @@ pub view Layout(children: view()) {
       <nav>
         <a href="/" aria-current={if @section == "" { "page" }}>
           <Icon name={icons.compass}/>"Find"
+        </a>
+        <a href="/shelf" aria-current={if @section == "shelf" { "page" }}>
+          <Icon name={icons.bookmark}/>"My shelf"
         </a>
         <a href="/warnings" aria-current={if @section == "warnings" { "page" }}>
           <Icon name={icons.triangle_alert}/>"Warnings"
@@ -34,6 +39,7 @@ pub view Layout(children: view()) {
       children()
     </main>
     <dialog.ConfirmDialog/>
+    <toasts.ToastList/>
     <tooltips.Tooltips/>
   </div>
 }

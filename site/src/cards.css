@@ -13,6 +13,7 @@
 h3 { margin: 0; font-size: 1.1rem; line-height: 1.25 }
 p { margin: 0 }
 .byline { color: var(--muted-foreground); font-size: 0.8rem }
+.byline b { color: var(--primary-text) }
 .blurb { font-size: 0.875rem; line-height: 1.45 }
 
 .free {

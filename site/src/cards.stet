@@ -18,7 +18,14 @@ view Card(pick: Pick) {
     <div class="body">
       <hgroup>
         <h3><a href="/series/{listing.id}">{listing.title}</a></h3>
-        <p class="byline">"{listing.creator} · {listing.episodes} episodes"</p>
+        <p class="byline">
+          "{listing.creator} · "
+          if glimpse.progress == 0 {
+            "{listing.episodes} episodes"
+          } else {
+            <b>"Read {glimpse.progress} of {listing.episodes}"</b>
+          }
+        </p>
       </hgroup>
       <span class="free" class.spent={glimpse.free_left() == 0}>
         "{glimpse.free_left()} free left"

@@ -27,11 +27,6 @@ pub fn missing(pick: Pick) -> Text? {
   "No {listed(pick.missing, conjunction: "or")} as of episode {pick.glimpse.horizon()}"
 }
 
-pub fn warning(pick: Pick) -> Text? {
-  if pick.glimpse.warnings.is_empty() { return none }
-  "{listed(pick.glimpse.warnings)}, somewhere in the run"
-}
-
 pub fn likeness(pick: Pick) -> Text? {
   best = try pick.likenesses.first()
   aside = if best.opinion == :loved { ", which you love" } else { "" }

@@ -2,7 +2,7 @@
 // here, as glimpses.
 import storage
 import ./catalog
-import ./reader { Opinion, Reader, Response, Stance }
+import ./reader { Bookmark, Opinion, Reader, Response, Stance }
 import ./series { Progress }
 import ./themes { Theme }
 
@@ -13,6 +13,13 @@ pub live is_unreadable = @saved.is_unreadable
 pub live glimpses = @reader.survey(catalog.all)
 
 pub fn read_to(id: Str, progress: Progress) { @saved.change(it => it.read_to(id, progress)) }
+
+// Leaves alone a bookmark that's there already, which is newer.
+pub fn put_on_shelf(id: Str, bookmark: Bookmark) {
+  @saved.change(it => {
+    if not it.shelf.has(id) { it.shelf[id] = bookmark }
+  })
+}
 
 pub fn set_opinion(id: Str, opinion: Opinion) {
   @saved.change(it => {

@@ -9,12 +9,22 @@
 }
 
 .reasons:empty { display: none }
-li { display: flex; gap: 0.4rem; margin: 0 }
-li :global(svg) { flex: none; margin-top: 0.1em }
+li, .warned { display: flex; gap: 0.4rem; margin: 0 }
+:is(li, .warned) :global(svg) { flex: none; margin-top: 0.1em }
 .found { color: var(--seek) }
 .against { color: var(--avoid) }
-.warned { padding: 0.25rem 0.45rem; border-radius: 6px; color: var(--warn); background: var(--warn-fill); font-weight: 600 }
 .alike { color: var(--primary-text) }
+
+.warned {
+  width: fit-content;
+  padding: 0.25rem 0.5rem;
+  border-radius: 6px;
+  color: var(--warn);
+  background: var(--warn-fill);
+  font-size: 0.8125rem;
+  font-weight: 600;
+  line-height: 1.35;
+}
 
 details { padding: 0.25rem 1rem }
 summary { padding-block: 0.5rem; font-weight: 700 }

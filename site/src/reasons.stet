@@ -2,14 +2,13 @@
 import icons { Icon }
 import ./explain
 import ./recommend { Pick }
+import ./series { Glimpse }
 
 pub view Reasons(pick: Pick) {
+  <Flags glimpse={pick.glimpse}/>
   <ul class="reasons" aria-label="Reasons">
     if explain.objection(pick) is some(text) {
       <li class="against"><Icon name={icons.ban}/>{text}</li>
-    }
-    if explain.warning(pick) is some(text) {
-      <li class="warned"><Icon name={icons.triangle_alert}/>{text}</li>
     }
     for text in explain.found(pick) { <li class="found"><Icon name={icons.check}/>{text}</li> }
     if explain.missing(pick) is some(text) {
@@ -19,6 +18,13 @@ pub view Reasons(pick: Pick) {
       <li class="alike"><Icon name={icons.sparkles}/>{text}</li>
     }
   </ul>
+}
+
+pub view Flags(glimpse: Glimpse) {
+  if glimpse.warnings.is_empty() { return }
+  <p class="warned">
+    <Icon name={icons.triangle_alert}/>"{explain.listed(glimpse.warnings)}, somewhere in the run"
+  </p>
 }
 
 pub view LeftOut(picks: [Pick]) {

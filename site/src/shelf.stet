@@ -1,0 +1,99 @@
+// The series that a reader has begun.
+import icons { Icon }
+import widgets/toasts
+import ./app { Layout }
+import ./bookmark { NextEpisode, Opinions }
+import ./cover { Cover }
+import ./library
+import ./reader { Bookmark }
+import ./reasons { Flags }
+import ./series { Glimpse }
+
+view Shelf() at "/shelf" in Layout {
+  live begun = library.glimpses.filter(glimpse => glimpse.progress > 0)
+
+  <title>"My shelf · Comics Without Spoilers"</title>
+  <div class="page" tabindex="-1">
+    <hgroup>
+      <h1>"My shelf"</h1>
+      if not @begun.is_empty() {
+        episodes = @begun.sum(glimpse => glimpse.progress).with_noun("episode", "episodes")
+        <p>
+          "You've read {episodes} of {@begun.size} series. What you've seen in them shapes "
+          <a href="/">"your recommendations"</a> "."
+        </p>
+      }
+    </hgroup>
+    if @begun.is_empty() { <EmptyShelf/> }
+    for glimpse in @begun key glimpse.listing.id { <Shelved glimpse={glimpse}/> }
+  </div>
+}
+
+view EmptyShelf() {
+  <div class="empty panel">
+    <Icon name={icons.bookmark}/>
+    <h2>"Nothing here yet"</h2>
+    <p>"Open a series and say how far you've read. Its tags unseal as you go."</p>
+    <div class="row">
+      <a class="button primary" href="/">"Find a comic"</a>
+      <button on.click={add_samples()}>"Pretend I've begun three"</button>
+    </div>
+  </div>
+}
+
+// Each of these stops one episode short of a new tag.
+fn add_samples() {
+  library.put_on_shelf("midnight-pojangmacha", Bookmark { episode: 8, opinion: :loved })
+  library.put_on_shelf("royal-taster", Bookmark { episode: 28 })
+  library.put_on_shelf("tower-delivery", Bookmark { episode: 13 })
+}
+
+action remove(id: Text, title: Text) {
+  overlap if running
+
+  removed = copy (library.reader.shelf.get(id) else return)
+  library.read_to(id, 0)
+  if await toasts.show_with_button("{title} is off your shelf.", "Undo") {
+    library.put_on_shelf(id, removed)
+  }
+}
+
+view Shelved(glimpse: Glimpse) {
+  listing = glimpse.listing
+
+  <article class="panel" data-series={listing.id}>
+    <Cover id={listing.id} class="art"/>
+    <div class="about">
+      <h2><a href="/series/{listing.id}">{listing.title}</a></h2>
+      <progress
+        aria-label="Episodes read"
+        max={listing.episodes}
+        value={glimpse.progress}
+      ></progress>
+      <p class="muted place">
+        "Read {glimpse.progress} of {listing.episodes} · {glimpse.free_left()} free left"
+      </p>
+      <ul class="tags" aria-label="Themes so far" aria-live="polite">
+        for tag in glimpse.tags key tag.theme {
+          if tag.from == glimpse.progress and tag.from > series.opening_episodes {
+            <li class="tag new">"New: {tag.theme.label}"</li>
+          } else {
+            <li class="tag">{tag.theme.label}</li>
+          }
+        }
+      </ul>
+      <Flags glimpse={glimpse}/>
+    </div>
+    <div class="controls">
+      <NextEpisode glimpse={glimpse}/>
+      <Opinions listing={listing}/>
+      <button
+        class="ghost small"
+        aria-label="Remove {listing.title}"
+        on.click={remove(listing.id, listing.title)}
+      >
+        "Remove"
+      </button>
+    </div>
+  </article>
+}

@@ -7,6 +7,7 @@ import ./library
 import ./reasons { LeftOut }
 import ./recommend { Order, Results, recommend }
 import ./theme_tree { ThemeTree }
+import ./welcome { Welcome }
 
 view Finder(edit search: Text = "", edit order: Order = :best_match) at "/" in Layout {
   live results = recommend(library.glimpses, library.reader, @search, @order)
@@ -17,6 +18,7 @@ view Finder(edit search: Text = "", edit order: Order = :best_match) at "/" in L
   }
 
   <title>"Comics Without Spoilers"</title>
+  if library.reader.shelf.is_empty() { <Welcome/> }
   <div class="finder">
     <Themes results={@results}/>
     <div class="results" tabindex="-1">

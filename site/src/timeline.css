@@ -60,6 +60,11 @@ li:nth-child(4n + 4) .bar { background: #f2566f }
 
 .seal :global(svg) { display: inline; margin-right: 0.35em }
 
-@container (width < 5.5rem) { .seal span { opacity: 0 } }
+@container (width < 5.5rem) {
+  .seal span { font-size: 0 }
+  .seal :global(svg) { margin: 0; font-size: 0.9rem }
+}
+
+@container (width < 2.5rem) { .seal span { opacity: 0 } }
 @media (width < 36rem) { .timeline { --names: 7.5rem; font-size: 0.875rem } }
 @keyframes appear { from { opacity: 0 } }

@@ -97,6 +97,16 @@ pub fn recommend(all: [Glimpse], reader: Reader, search: Str, order: Order) -> R
   }
 }
 
+// The other series that have something in common with this one so far, closest first.
+pub fn similar_to(glimpse: Glimpse, all: [Glimpse], reader: Reader) -> List<Pick> {
+  claim every pick in result { is_acceptable(pick.glimpse, reader) }
+
+  others = all.filter(other => other.listing.id != glimpse.listing.id)
+  alike = others.filter(other => not taste.shared_themes(glimpse, other).is_empty())
+  picks = alike.map(other => assess(other, all, reader)).filter(pick => pick.objection is none)
+  picks.sorted_by(pick => -taste.shared_themes(glimpse, pick.glimpse).size)
+}
+
 // The page's promise, from end to end. Rewrite what lies ahead of her in every series, and she gets
 // the same lists, in the same order, for the same reasons.
 pub proof fn spoilers_change_nothing(

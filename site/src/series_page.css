@@ -2,6 +2,7 @@ header { display: grid; grid-template-columns: 4fr 5fr; overflow: hidden }
 header .banner { height: 100% }
 .about { display: grid; gap: 0.9rem; align-content: center; padding: 1.25rem 1.75rem }
 h2 { margin: 0; font-size: 1.2rem }
+.more { margin-top: 0.75rem }
 p { margin: 0 }
 .blurb { font-size: 1.05rem }
 

@@ -1,6 +1,7 @@
 // One series, as far as the reader has got with it.
 import ./app { Layout, NotFound }
 import ./bookmark { BookmarkForm, NextEpisode, Opinions }
+import ./cards { Cards }
 import ./cover { Cover }
 import ./library
 import ./reasons { Reasons }
@@ -22,6 +23,7 @@ view SeriesPage(id: Text) at "/series/{id}" in Layout {
         </section>
         <StorySoFar glimpse={glimpse}/>
       </div>
+      <MoreLike glimpse={glimpse}/>
     </article>
   } else {
     <NotFound/>
@@ -62,4 +64,13 @@ view StorySoFar(glimpse: Glimpse) {
     </hgroup>
     <Timeline glimpse={glimpse}/>
   </section>
+}
+
+view MoreLike(glimpse: Glimpse) {
+  live similar = recommend.similar_to(glimpse, library.glimpses, library.reader)
+
+  if not @similar.is_empty() {
+    <h2 class="more">"More like this, as far as you know"</h2>
+    <Cards id="similar" picks={@similar[..min(3, @similar.size)]}/>
+  }
 }

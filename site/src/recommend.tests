@@ -67,3 +67,17 @@ test "a search finds only the themes that she has reached" {
   reader.read_to("Office", 30)
   expect titles(results(reader, search: "ghost office").matches) == ["Office"]
 }
+
+test "a theme's count is how many matches would be left if she sought it" (reader: Reader) {
+  theme = each(Theme.fantasy, Theme.ghosts, Theme.food, Theme.abuse)
+  if reader.stances.has(theme) { return }
+  var seeking = copy reader
+  seeking.toggle(theme, :seek)
+  expect results(reader).count_with(theme) == results(seeking).matches.size
+}
+
+test "each series is in just one of the three lists" (reader: Reader, order: Order) {
+  found = results(reader, order: order)
+  expect titles(found.matches + found.near_misses + found.left_out).sorted()
+    == ["Diner", "Haunting", "Office", "The Fox"]
+}

@@ -1,6 +1,6 @@
 @import "stet/look";
 
-@palette { color: #5b3fd9; gray: warm }
+@palette { color: #5b3fd9 }
 
 :root {
   --radius: 10px;

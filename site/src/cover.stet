@@ -23,7 +23,7 @@ pub view Cover(id: Str, ...svg) {
       <Icon name={art.emblem} class="emblem" width="72" height="72"/>
     </g>
     <path d={art.scene.far} fill={colors.far}/>
-    <path d={art.scene.near} fill={colors.near}/>
+    <path d={art.scene.near} fill={colors.near} stroke={colors.near} stroke-width="2"/>
     <Title strokes={hangul.lettering(art.korean_title)}/>
   </svg>
 }

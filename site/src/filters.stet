@@ -17,11 +17,11 @@ pub view Filters() {
     <ThemePicker
       id="avoid"
       label="Avoiding"
-      placeholder="Horror, romance…"
+      placeholder="Horror, gore…"
       chosen={@reader.themes_to(:avoid)}
       on.toggle={library.toggle_stance(value, :avoid)}
     />
-    <div class="field">
+    <div class="field free">
       <div class="caption">
         <label for="free">"Free episodes left"</label>
         <output for="free">

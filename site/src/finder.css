@@ -7,8 +7,8 @@ aside p { margin: 0.1rem 0.5rem 0.5rem; color: var(--muted-foreground); font-siz
 
 .results { display: grid; grid-template-columns: minmax(0, 1fr); gap: 1rem; outline: none }
 .results > header { display: flex; flex-wrap: wrap; align-items: center; gap: 0.5rem }
-.results > header input { flex: 1 1 11rem; width: 0 }
-.results > header select { width: 9.5rem }
+.results > header input { flex: 2 1 8rem; width: 0 }
+.results > header select { width: auto }
 .total { display: flex; flex: 5 0 16rem; align-items: baseline; gap: 0.75rem }
 .total h2 { margin: 0; font-size: 1.4rem }
 .near { margin: 1rem 0 0; font-size: 1.2rem }

@@ -30,12 +30,7 @@ view Finder(edit search: Text = "", edit order: Order = :best_match) at "/" in L
             <button class="link" on.click={clear()}>"Clear filters"</button>
           }
         </div>
-        <input
-          type="search"
-          aria-label="Search"
-          placeholder="Title, creator or theme"
-          value={edit @search}
-        />
+        <input type="search" aria-label="Search" placeholder="Title or theme" value={edit @search}/>
         <select aria-label="Order" value={edit @order}>
           for choice in Order.all { <option value={choice.name}>{choice.label}</option> }
         </select>

@@ -80,6 +80,9 @@ pub fn Reader.avoided_over(self, theme: Theme) -> Theme? {
 // The catalog as she may know it. Everything that the page shows is worked out from this.
 pub fn Reader.survey(self, catalog: [Series]) -> List<Glimpse> {
   claim result.size == catalog.size
+  claim every i, one in catalog {
+    identical(result[i], one.glimpse(@progress(one.listing.id), @warnings.keys()))
+  }
 
   // No tag reaches her from past her own bookmark in that series, and no warning comes unasked.
   claim every glimpse in result {

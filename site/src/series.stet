@@ -122,4 +122,8 @@ pub fn Glimpse.tag_under(self, theme: Theme) -> Tag? {
   @tags.first_where(tag => tag.theme.implies(theme))
 }
 
-pub fn Glimpse.has(self, theme: Theme) -> Bool { @tags.any(tag => tag.theme.implies(theme)) }
+pub fn Glimpse.has(self, theme: Theme) -> Bool {
+  claim result == (@tag_under(theme) is not none)
+
+  @tags.any(tag => tag.theme.implies(theme))
+}

@@ -119,6 +119,7 @@ pub const sensitive: List<Theme> = [:violence, :death, :abuse, :illness]
 
 pub fn Theme.is_sensitive(self) -> Bool { sensitive.any(broad => @implies(broad)) }
 
+// So whatever is ruled out by a theme is also ruled out by every broader one.
 pub proof fn implies_is_transitive(narrow: Theme, middle: Theme, broad: Theme) {
   claim if narrow.implies(middle) and middle.implies(broad) { narrow.implies(broad) }
 }

@@ -5,7 +5,7 @@ import ./explain
 import ./series { Glimpse }
 
 // How far along the run this many episodes reach.
-pub fn percent(glimpse: Glimpse, episodes: Int) -> F64 {
+fn percent(glimpse: Glimpse, episodes: Int) -> F64 {
   100.0 * F64(episodes) / F64(glimpse.listing.episodes)
 }
 

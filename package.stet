@@ -5,7 +5,6 @@ limits site
   may connect to self
 
   // No screen can look past the reader's own bookmarks. The welcome glimpses only its folk tale.
-  only site/src/library may use site/src/catalog.stet
   only site/src/reader, site/src/welcome may use site/src/series.Series.glimpse
   only site/src/library may use site/src/reader.Reader.survey
 

@@ -16,6 +16,14 @@ test "finishing an episode reveals its tag, and a double click counts once" {
   expect tab.texts(css("dd")) == ["112", "8", "7"] and tab.is_visible("Episodes 9–112 are sealed")
 }
 
+test "a slow double click counts once too" {
+  tab = open_tab("/series/ninth-tail")
+  tab.click("I finished episode 1")
+  wait(250ms)
+  tab.click("I finished episode 2")
+  expect tab.value("Last episode read") == "1"
+}
+
 test "sliding reveals nothing, and is forgotten if it isn't saved" {
   tab = open_tab("/series/ninth-tail")
   tab.type("Slide to an episode", "100")

@@ -1,5 +1,7 @@
+import ./outline { covers }
 import ./reader { Bookmark }
 import ./samples { story }
+import ./series { Episode }
 
 fn catalog() -> List<Series> {
   [
@@ -80,4 +82,37 @@ test "each series is in just one of the three lists" (reader: Reader, order: Ord
   found = results(reader, order: order)
   expect titles(found.matches + found.near_misses + found.left_out).sorted()
     == ["Diner", "Haunting", "Office", "The Fox"]
+}
+
+// Has a series of 40 episodes for each theme, which is its title and its only tag.
+fn one_of_each(from: Episode) -> List<Series> {
+  Theme.all.map(theme => story(theme.label, [(theme, from)]))
+}
+
+fn matches_in(stories: [Series], reader: Reader) -> List<Pick> {
+  recommend(reader.survey(stories), reader, "", :best_match).matches
+}
+
+fn labels_where(is_wanted: fn(Theme) -> Bool) -> List<Text> {
+  Theme.all.filter(is_wanted).map(theme => theme.label)
+}
+
+test "avoiding any theme drops the series that the outline puts beneath it, and no others" {
+  for broad in Theme.all {
+    var reader = Reader {}
+    reader.toggle(broad, :avoid)
+    expect titles(matches_in(one_of_each(3), reader)) == labels_where(it => not covers(broad, it))
+    expect matches_in(one_of_each(4), reader).size == Theme.all.size
+  }
+}
+
+test "a warning for any theme finds all that's beneath it, even in the last episode" {
+  for broad in Theme.all {
+    var reader = Reader {}
+    reader.set_warning(broad, :flag)
+    flagged = matches_in(one_of_each(40), reader).filter(pick => pick.glimpse.warnings == [broad])
+    expect titles(flagged) == labels_where(it => covers(broad, it))
+    reader.set_warning(broad, :hide)
+    expect titles(matches_in(one_of_each(40), reader)) == labels_where(it => not covers(broad, it))
+  }
 }

@@ -4,8 +4,9 @@ stet 56 sha384:658c0ceddce032c2ec93ad0d6c2df790ca35b82e3f3ce2910de0543e517042ed5
 limits site
   may connect to self
 
-  // No screen can look past the reader's own bookmarks. The welcome glimpses only its folk tale.
-  only site/src/reader, site/src/welcome may use site/src/series.Series.glimpse
+  // No screen can look past the reader's own bookmarks.
+  only site/src/library may use site/src/catalog.stet
+  only site/src/reader may use site/src/series.Series.glimpse
   only site/src/library may use site/src/reader.Reader.survey
 
 ui site/

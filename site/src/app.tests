@@ -13,7 +13,7 @@ test "no series' card or page names a theme that comes after its opening" {
   set_time_limit(120s)
   finder = open_tab("/")
   tab = open_tab("/shelf")
-  for one in catalog.all {
+  for one in catalog.all() {
     id = one.listing.id
     tab.visit("/series/{id}")
     parts = finder.texts(css("[data-series={id}]")) + tab.texts(css(".about, .below"))

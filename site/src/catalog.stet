@@ -8,7 +8,10 @@ fn tagged(take listing: Listing, tags: [(Theme, Episode)]) -> Series {
   Series(listing, tags.map(((theme, from)) => Tag { theme, from }))
 }
 
-pub const all: List<Series> = [
+// This is a function so that package.stet can limit who calls it, which it can't do for a constant.
+pub fn all() -> [Series] { everything }
+
+const everything: List<Series> = [
   tagged(
     Listing {
       id: "midnight-pojangmacha",

@@ -10,7 +10,7 @@ live saved = storage.slot("reader", Reader {})
 
 pub live reader = @saved.value
 pub live is_unreadable = @saved.is_unreadable
-pub live glimpses = @reader.survey(catalog.all)
+pub live glimpses = @reader.survey(catalog.all())
 
 pub fn read_to(id: Str, progress: Progress) { @saved.change(it => it.read_to(id, progress)) }
 

@@ -71,6 +71,11 @@ pub fn Series.glimpse(self, read_to: Progress, opted_into: [Theme]) -> Glimpse {
   }
 }
 
+// For a story that isn't in the catalog. The caller supplies the tags, so it learns nothing new.
+pub fn glimpse_of_example(listing: Listing, tags: [Tag], read_to: Progress) -> Glimpse {
+  Series(listing, tags).glimpse(read_to, [])
+}
+
 fn Series.tags_through(self, last: Int) -> List<Tag> { @tags.filter(tag => tag.from <= last) }
 
 fn Series.ever_has(self, theme: Theme) -> Bool { @tags.any(tag => tag.theme.implies(theme)) }

@@ -1,0 +1,215 @@
+#!/usr/bin/env node
+// Rule 1, for all that's drawn: rewrite the tags ahead of a reader, and no screen's HTML changes.
+//
+// The rewrite is made in a copy of catalog.stet, from which the page is built again. So it reaches
+// a screen by any route that the real tags could, including one that the proofs don't cover.
+import assert from "node:assert/strict";
+import { execFileSync } from "node:child_process";
+import fs from "node:fs";
+import os from "node:os";
+import { serve, withTab } from "./chromium.mjs";
+
+const openingEpisodes = 3;
+const at = (episode, opinion = "liked") => ({ episode, opinion });
+const newcomer = { shelf: {}, stances: {}, warnings: {}, min_free: 0 };
+
+// Several bookmarks stop just short of a twist.
+const readers = {
+  newcomer,
+  regular: {
+    ...newcomer,
+    shelf: {
+      "royal-taster": at(28, "loved"),
+      "ninth-tail": at(77),
+      "midnight-pojangmacha": at(9),
+      "shaman-intern": at(1),
+      "encore": at(12, "dropped"),
+      "dear-unit": at(42),
+    },
+    stances: { food: "seek", suspense: "seek", betrayal: "avoid", violence: "avoid" },
+  },
+  wary: {
+    shelf: { "last-train": at(21), "cat-landlord": at(40, "loved") },
+    stances: { deception: "avoid", animal_death: "avoid" },
+    warnings: { death: "flag", abuse: "hide", infidelity: "flag" },
+    min_free: 8,
+  },
+};
+
+// Each is Stet code for the themes that come next in a series, in place of all its later tags.
+// Both leave the answers to her warnings as they were.
+const rewrites = {
+  emptied: "set_off",
+  crowded: "Theme.all.filter(theme => not silent.any(warning => theme.implies(warning)))",
+};
+
+const catalog = fs.readFileSync("site/src/catalog.stet", "utf8");
+
+function rewritten(reader, themesAhead) {
+  const bookmarks = Object.entries(reader.shelf).map(([id, it]) => `("${id}", ${it.episode})`);
+  const warnings = Object.keys(reader.warnings).map((name) => `:${name}`);
+  assert(catalog.includes("fn tagged("), "catalog.stet no longer makes its series with `tagged`.");
+  return `${catalog.replace("fn tagged(", "fn tagged_as_given(")}
+fn tagged(take listing: Listing, tags: [(Theme, Episode)]) -> Series {
+  bookmarks: List<(Text, Int)> = [${bookmarks.join(", ")}]
+  warnings: List<Theme> = [${warnings.join(", ")}]
+  last_known = max(${openingEpisodes}, bookmarks.first_where(it => it.0 == listing.id)?.1 else 0)
+  if last_known >= listing.episodes { return tagged_as_given(listing, tags) }
+
+  set_off = warnings.filter(warning => tags.any(tag => tag.0.implies(warning)))
+  silent = warnings.filter(warning => not set_off.has(warning))
+  _ = silent
+  var kept = tags.filter(tag => tag.1 <= last_known)
+  for next in ${themesAhead} {
+    if not kept.any(tag => tag.0 == next) { kept.push((next, last_known + 1)) }
+  }
+
+  tagged_as_given(listing, kept)
+}
+`;
+}
+
+// Returns the address of a site that's built with this text as its catalog.stet.
+function build(name, catalogText) {
+  const [project, site] = [`${scratch}/project`, `${scratch}/${name}`];
+  fs.writeFileSync(`${project}/site/src/catalog.stet`, catalogText);
+  execFileSync("stet", ["build", "--dev", "-o", site], { cwd: project, stdio: "pipe" });
+  return serve(site);
+}
+
+// Runs in the page. Waits until it has something that `selector` matches, and has stopped changing.
+async function snapshot(selector) {
+  // This leaves out the router's hidden note to screen readers, which comes and goes on a timer.
+  const drawn = `head > :is(title, meta), body > :not([style*="clip-path: inset(50%)"])`;
+  const read = () =>
+    [
+      location.pathname + location.search + location.hash,
+      JSON.stringify(Object.entries(localStorage).sort()),
+      [...document.querySelectorAll("input, select")].map((field) => field.value),
+      ...[...document.querySelectorAll(drawn)].map((element) => element.outerHTML),
+    ].join("\n");
+
+  const deadline = Date.now() + 60_000;
+  let seen;
+  for (let stillFrames = 0; stillFrames < 3; ) {
+    if (Date.now() > deadline) throw new Error(`${location.pathname} never settled on ${selector}`);
+    await new Promise(requestAnimationFrame);
+    const now = read();
+    stillFrames = now === seen && document.querySelector(selector) ? stillFrames + 1 : 0;
+    seen = now;
+  }
+
+  // The widgets draw their ids at random.
+  return seen.replaceAll(/[\da-f]{8}(-[\da-f]{4}){3}-[\da-f]{12}/g, "…");
+}
+
+// Runs in the page. Nobody looks at the pixels, and painting them would take most of the time.
+function stopPainting() {
+  const sheet = new CSSStyleSheet();
+  sheet.replaceSync("html { opacity: 0 } svg, article, .cards { display: none !important }");
+  document.adoptedStyleSheets.push(sheet);
+}
+
+// Runs in the page. Following a link is far quicker than loading the page again.
+async function followLink(href) {
+  const link = document.querySelector("main").appendChild(document.createElement("a"));
+  link.href = href;
+  link.click();
+  link.remove();
+
+  // After many links in a row, the router takes a moment to change the address.
+  const deadline = Date.now() + 60_000;
+  while (location.href !== link.href) {
+    if (Date.now() > deadline) throw new Error(`The page never went to ${href}`);
+    await new Promise(requestAnimationFrame);
+  }
+}
+
+// Runs in the page, and returns whether there was anything to click. It goes from the bottom up, so
+// that opening one row doesn't move the next.
+function clickAll(selector) {
+  const targets = [...document.querySelectorAll(selector)].reverse();
+  for (const target of targets) target.click();
+  return targets.length > 0;
+}
+
+// Loads the page afresh as this reader, and returns her shelf.
+async function openShelf(tab, site, reader) {
+  const [stances, warnings] = [reader.stances, reader.warnings].map(Object.entries);
+  const saved = JSON.stringify({ ...reader, stances, warnings });
+  await tab.run((text) => localStorage.setItem("reader", text), saved);
+  await tab.visit(`${site}/shelf`);
+  await tab.run(stopPainting);
+  return tab.run(snapshot, "main h1");
+}
+
+// Returns each screen that she can see without moving a bookmark or changing a warning, by name.
+async function tour(tab, site, reader) {
+  const screens = new Map();
+  const look = async (name, selector) => screens.set(name, await tab.run(snapshot, selector));
+  const visit = async (address) => {
+    await tab.run(followLink, address);
+    await look(address, "main :is(h1, h2)");
+  };
+
+  await tab.visit(`${site}/icon.svg`); // Storage can only be set from the site itself.
+  screens.set("/shelf", await openShelf(tab, site, reader));
+  await tab.resize(1280, 4000); // The tree draws only the rows that fit.
+  await visit("/");
+  assert(!screens.get("/").includes("couldn't be read"), "The page couldn't read this reader.");
+  const seriesPages = new Set(screens.get("/").match(/\/series\/[\w-]+/g));
+  assert.equal(seriesPages.size, 24);
+  while (await tab.run(clickAll, "[role=treeitem][aria-expanded=false]")) {
+    await look("/ with the tree open", "[role=treeitem][aria-expanded=true]");
+  }
+  await look("/ with the tree open", "[data-theme=addiction]");
+
+  await tab.resize(1280, 800);
+  await visit("/warnings");
+  await tab.run(clickAll, "#warn");
+  await look("/warnings with the themes offered", "[role=option]");
+
+  // A newcomer opens every series. The others open their own, and one that they haven't begun.
+  const ownPages = [...Object.keys(reader.shelf), "glass-heiress"].map((id) => `/series/${id}`);
+  for (const address of reader === newcomer ? seriesPages : ownPages) await visit(address);
+  for (const order of ["most_free", "shortest", "title"]) await visit(`/?order=${order}`);
+  for (const word of ["betrayal", "death", "romance"]) await visit(`/?search=${word}`);
+  await visit("/series/nothing");
+  return screens;
+}
+
+function expectSame(real, other, where) {
+  if (real === other) return;
+  let first = 0;
+  while (real[first] === other[first]) first += 1;
+  const near = (html) => html.slice(Math.max(0, first - 120), first + 120);
+  assert.fail(`A later tag shows ${where}.\n     real: ${near(real)}\nrewritten: ${near(other)}`);
+}
+
+async function check(tab, name, reader) {
+  const real = await tour(tab, realSite, reader);
+  const readingOn = { ...reader, shelf: { "royal-taster": at(94) } };
+  const realEnding = await openShelf(tab, realSite, readingOn);
+  for (const [rewrite, themesAhead] of Object.entries(rewrites)) {
+    const site = await build(`${name}-${rewrite}`, rewritten(reader, themesAhead));
+    for (const [screen, html] of await tour(tab, site, reader)) {
+      expectSame(real.get(screen), html, `at ${screen} (reader: ${name}, rewrite: ${rewrite})`);
+    }
+
+    // Otherwise a rewrite that never reached the page would pass.
+    assert((await openShelf(tab, site, readingOn)) !== realEnding, `No story was ${rewrite}.`);
+  }
+  console.log(`${name}: ${real.size} screens are the same after each rewrite.`);
+}
+
+const scratch = fs.mkdtempSync(`${os.tmpdir()}/whole-screens-`);
+process.on("exit", () => fs.rmSync(scratch, { recursive: true, force: true, maxRetries: 10 }));
+for (const part of ["package.stet", "saved", "site"]) {
+  const isSource = (file) => !/^site\/(tmp|dist|node_modules)/.test(file);
+  fs.cpSync(part, `${scratch}/project/${part}`, { recursive: true, filter: isSource });
+}
+
+const realSite = await build("real", catalog);
+await withTab(`${scratch}/profile`, async (tab) => {
+  for (const [name, reader] of Object.entries(readers)) await check(tab, name, reader);
+});

@@ -1,4 +1,5 @@
 import test_tabs { css, open_tab }
+import ./browsing { accept_samples }
 import ./catalog
 
 with test_tabs
@@ -39,7 +40,7 @@ test "every screen fits a small phone" {
   tab.resize(340, 700)
   for address in ["/", "/warnings", "/shelf", "/series/royal-taster"] {
     tab.visit(address)
-    if address == "/shelf" { tab.click("Pretend I've begun three") }
+    if address == "/shelf" { accept_samples(tab) }
     expect not tab.overflows_horizontally(css("html"))
   }
 }

@@ -25,3 +25,9 @@ pub fn read_to(tab: BrowserTab, id: Str, episode: Int) {
 }
 
 pub fn timeline(tab: BrowserTab) -> List<Text> { tab.texts(css(".timeline b")) }
+
+// Starts from an empty shelf.
+pub fn accept_samples(tab: BrowserTab) {
+  tab.click("Pretend I've begun three")
+  tab.click("Unseal them")
+}

@@ -14,18 +14,11 @@ pub live glimpses = @reader.survey(catalog.all())
 
 pub fn read_to(id: Str, progress: Progress) { @saved.change(it => it.read_to(id, progress)) }
 
-// Leaves alone a bookmark that's there already, which is newer.
 pub fn put_on_shelf(id: Str, bookmark: Bookmark) {
-  @saved.change(it => {
-    if not it.shelf.has(id) { it.shelf[id] = bookmark }
-  })
+  @saved.change(it => it.put_on_shelf(id, bookmark))
 }
 
-pub fn set_opinion(id: Str, opinion: Opinion) {
-  @saved.change(it => {
-    if edit it.shelf.get(id) is some(bookmark) { bookmark.opinion = opinion }
-  })
-}
+pub fn set_opinion(id: Str, opinion: Opinion) { @saved.change(it => it.set_opinion(id, opinion)) }
 
 pub fn toggle_stance(theme: Theme, stance: Stance) { @saved.change(it => it.toggle(theme, stance)) }
 
@@ -35,10 +28,4 @@ pub fn set_warning(theme: Theme, response: Response?) {
 
 pub fn set_min_free(count: Size) { @saved.change(it => it.min_free = count) }
 
-// Her warnings aren't filters, and stay on.
-pub fn clear_filters() {
-  @saved.change(it => {
-    it.stances.clear()
-    it.min_free = 0
-  })
-}
+pub fn clear_filters() { @saved.change(it => it.clear_filters()) }

@@ -33,6 +33,7 @@ pub fn Reader.opinion(self, id: Str) -> Opinion? { @shelf.get(id)?.opinion }
 // Moves her bookmark, and keeps her opinion. At 0 the series leaves the shelf.
 pub fn Reader.read_to(edit self, id: Str, progress: Progress) {
   claim @progress(id) == progress
+  claim identical(self, Reader { ..old self, shelf: @shelf })
   claim every other: Text {
     other == id or @progress(other) == (old self).progress(other)
   }
@@ -44,8 +45,31 @@ pub fn Reader.read_to(edit self, id: Str, progress: Progress) {
   }
 }
 
+// Leaves alone a bookmark that's there already, which is newer.
+pub fn Reader.put_on_shelf(edit self, id: Str, bookmark: Bookmark) {
+  claim @shelf.get(id) == ((old @shelf).get(id) else bookmark)
+  claim identical(self, Reader { ..old self, shelf: @shelf })
+  claim every other: Text { other == id or @shelf.get(other) == (old @shelf).get(other) }
+
+  if not @shelf.has(id) { @shelf[id] = bookmark }
+}
+
+pub fn Reader.set_opinion(edit self, id: Str, opinion: Opinion) {
+  claim if (old @shelf).has(id) { @opinion(id) == opinion }
+  claim identical(self, Reader { ..old self, shelf: @shelf })
+  claim every any_id: Text { @progress(any_id) == (old self).progress(any_id) }
+
+  if edit @shelf.get(id) is some(bookmark) { bookmark.opinion = opinion }
+}
+
 // Takes this stance on a theme in place of any other, or gives it up if she already has it.
 pub fn Reader.toggle(edit self, theme: Theme, stance: Stance) {
+  claim (@stances.get(theme) == stance) == ((old @stances).get(theme) != stance)
+  claim identical(self, Reader { ..old self, stances: @stances })
+  claim every other: Theme {
+    other == theme or @stances.get(other) == (old @stances).get(other)
+  }
+
   was_taken = @stances.get(theme) == stance
   @stances.retain((other, _) => other != theme)
   if not was_taken { @stances[theme] = stance }
@@ -54,6 +78,7 @@ pub fn Reader.toggle(edit self, theme: Theme, stance: Stance) {
 // With none, she opts out of the warning.
 pub fn Reader.set_warning(edit self, theme: Theme, response: Response?) {
   claim @warnings.get(theme) == response
+  claim identical(self, Reader { ..old self, warnings: @warnings })
   claim every other: Theme {
     other == theme or @warnings.get(other) == (old @warnings).get(other)
   }
@@ -65,6 +90,15 @@ pub fn Reader.set_warning(edit self, theme: Theme, response: Response?) {
 }
 
 pub fn Reader.has_filters(self) -> Bool { not @stances.is_empty() or @min_free > 0 }
+
+// Her warnings aren't filters, and stay on.
+pub fn Reader.clear_filters(edit self) {
+  claim not @has_filters()
+  claim identical(@warnings, old @warnings) and identical(@shelf, old @shelf)
+
+  @stances.clear()
+  @min_free = 0
+}
 
 pub fn Reader.themes_to(self, stance: Stance) -> List<Theme> {
   claim every theme: Theme { result.has(theme) == (@stances.get(theme) == stance) }

@@ -1,5 +1,6 @@
 // The series that a reader has begun.
 import icons { Icon }
+import widgets/dialog
 import widgets/toasts
 import ./app { Layout }
 import ./bookmark { NextEpisode, Opinions }
@@ -41,11 +42,29 @@ view EmptyShelf() {
   </div>
 }
 
-// Each of these stops one episode short of a new tag.
-fn add_samples() {
-  library.put_on_shelf("midnight-pojangmacha", Bookmark { episode: 8, opinion: :loved })
-  library.put_on_shelf("royal-taster", Bookmark { episode: 28 })
-  library.put_on_shelf("tower-delivery", Bookmark { episode: 13 })
+// She hasn't really read these, so each stops before its first tag past the opening, which is mild.
+const samples: List<(Text, Bookmark)> = [
+  ("midnight-pojangmacha", Bookmark { episode: 8, opinion: :loved }),
+  ("royal-taster", Bookmark { episode: 13 }),
+  ("tower-delivery", Bookmark { episode: 13 }),
+]
+
+fn title_of(id: Str) -> Text {
+  position = library.glimpses.find_where(glimpse => glimpse.listing.id == id)
+  library.glimpses[position else panic("the samples are in the catalog")].listing.title
+}
+
+action add_samples() {
+  skip if running
+
+  places = samples.map(((id, bookmark)) => "episode {bookmark.episode} of {title_of(id)}")
+  is_sure = await dialog.confirm(
+    "Unseal the start of three series?",
+    detail: "This moves your real bookmarks to {places.join(", and ")}.",
+    accept: "Unseal them",
+  )
+  if not is_sure { return }
+  for (id, bookmark) in samples { library.put_on_shelf(id, bookmark) }
 }
 
 action remove(id: Text, title: Text) {

@@ -1,22 +1,46 @@
-import test_tabs { BrowserTab, css, open_tab }
-import ./browsing { on_card }
+import test_tabs { BrowserTab, css, in_row, open_tab }
+import ./browsing { accept_samples, on_card }
+import ./catalog
 
 with test_tabs
 
 fn sample_shelf() -> BrowserTab {
   tab = open_tab("/shelf")
-  tab.click("Pretend I've begun three")
+  accept_samples(tab)
   tab
+}
+
+test "the samples are named before they're unsealed, and declining saves nothing" {
+  tab = open_tab("/shelf")
+  tab.double_click("Pretend I've begun three")
+  for place in ["8 of Midnight Pojangmacha", "13 of The King's Taster", "13 of Tower Delivery"] {
+    expect tab.has_text(css("dialog"), "episode {place}")
+  }
+
+  if each(true, false) { tab.click("Cancel") } else { tab.press("escape") }
+  expect tab.is_visible("Nothing here yet") and tab.stored(:local, "reader") is none
+}
+
+test "the samples show only opening tags, and one more press on each shows no twist" {
+  tab = sample_shelf()
+  for one in catalog.all() {
+    if not samples.any(sample => sample.0 == one.listing.id) { continue }
+    expect on_card(tab, one.listing.id, ".tag")
+      == one.glimpse(0, []).tags.map(tag => copy tag.theme.label)
+    tab.click(css("[data-series={one.listing.id}] button", showing: "I finished"))
+  }
+
+  expect tab.texts(css(".new")) == ["New: Found family", "New: Slow burn", "New: Rivalry"]
 }
 
 test "the shelf shows her place in each series, and the total" {
   tab = sample_shelf()
   expect tab.texts(css(".place")) == [
     "Read 8 of 86 · 12 free left",
-    "Read 28 of 94 · 0 free left",
+    "Read 13 of 94 · 0 free left",
     "Read 13 of 132 · 32 free left",
   ]
-  expect tab.has_text(css("hgroup"), "You've read 49 episodes of 3 series.")
+  expect tab.has_text(css("hgroup"), "You've read 34 episodes of 3 series.")
   tab.click("your recommendations")
   expect on_card(tab, "tower-delivery", ".byline") == ["Kim Ppalli · Read 13 of 132"]
   expect on_card(tab, "tower-delivery", ".free") == ["32 free left"]
@@ -25,7 +49,7 @@ test "the shelf shows her place in each series, and the total" {
 test "a tag is marked as new in the episode where it begins" {
   tab = sample_shelf()
   expect tab.count(css(".new")) == 0
-  tab.click("I finished episode 14")
+  tab.click(in_row("Tower Delivery", "I finished episode 14"))
   expect on_card(tab, "tower-delivery", ".tag") == ["Dungeons", "Food", "Comedy", "New: Rivalry"]
 }
 

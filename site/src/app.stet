@@ -1,14 +1,34 @@
-// The frame round every screen.
+// The frame round every screen, and the rules that every handler has to keep.
 import icons { Icon }
 import router
 import widgets/dialog
 import widgets/toasts
 import widgets/tooltips
+import ./bookmark
 import ./finder
 import ./library
 import ./series_page
 import ./shelf
 import ./warnings
+
+// A bookmark leaps only to an episode that she has just said she has read.
+claim before library.leap_to(_, episode) {
+  dialog.confirm returned true and bookmark.has_read_to(episode) returned true
+}
+
+// A series is put on her shelf only if she agrees, or to undo its removal, where it was.
+claim before library.put_on_shelf(id, place) {
+  dialog.confirm returned true
+    or any library.take_off_shelf(removed) returned had { removed == id and had == place }
+}
+
+// Nothing else changes what's saved. A function that's added here has to say, in reader.stet, what
+// it does to her bookmarks and warnings.
+claim never uses Storage.set except [
+  library.step_to, library.leap_to, library.take_off_shelf, library.put_on_shelf,
+  library.set_opinion, library.toggle_stance, library.set_min_free, library.clear_filters,
+  library.set_warning,
+]
 
 pub view Layout(children: view()) {
   live section = router.segments().first() else ""

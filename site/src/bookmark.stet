@@ -4,19 +4,29 @@ import icons { Icon }
 import widgets/dialog
 import ./library
 import ./reader { Opinion }
-import ./series { Glimpse, Listing }
-
-// A longer leap than this may be a typo, such as 120 for 12, so it's asked about first.
-const longest_unasked_leap = 20
+import ./series { Glimpse, Listing, Progress }
 
 const double_click_time = 500ms
+
+fn move_bookmark(id: Text, episode: Progress) {
+  if library.step_to(id, episode) { return }
+  if await has_read_to(episode) { library.leap_to(id, episode) }
+}
+
+fn has_read_to(episode: Progress) -> Bool {
+  await dialog.confirm(
+    "Have you read up to episode {episode}?",
+    detail: "You'll see every tag that begins by then.",
+    accept: "Yes, I have",
+  )
+}
 
 pub view NextEpisode(glimpse: Glimpse, ...button) {
   // The wait swallows the second half of a double click.
   action advance() {
     skip if running
 
-    library.read_to(glimpse.listing.id, glimpse.progress + 1)
+    await move_bookmark(glimpse.listing.id, glimpse.progress + 1)
     await sleep(double_click_time)
   }
 
@@ -49,16 +59,7 @@ pub view BookmarkForm(glimpse: Glimpse) {
     skip if running
 
     episode = @target else return
-    if episode - @progress > longest_unasked_leap {
-      is_sure = await dialog.confirm(
-        "Have you read up to episode {episode}?",
-        detail: "You'll see every tag that begins by then.",
-        accept: "Yes, I have",
-      )
-      if not is_sure { return }
-    }
-
-    library.read_to(glimpse.listing.id, episode)
+    await move_bookmark(glimpse.listing.id, episode)
   }
 
   <form on.submit={save()}>

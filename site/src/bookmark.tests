@@ -41,6 +41,29 @@ test "a long leap is asked about, and Escape leaves the story sealed" {
   expect timeline(tab) == opening
 }
 
+test "a leap of 20 is saved at once, and one of 21 only once she agrees" {
+  tab = open_tab("/series/ninth-tail")
+  tab.type("Last episode read", "20")
+  tab.click("Save")
+  expect timeline(tab) == opening + ["Slow burn"]
+  tab.type("Last episode read", "41")
+  tab.click("Save")
+  expect tab.texts(css("dd"))[1] == "20"
+  tab.click("Yes, I have")
+  expect tab.texts(css("dd"))[1] == "41"
+}
+
+test "a tab that missed her moving the bookmark back asks before it leaps" {
+  tab = open_tab("/series/ninth-tail")
+  read_to(tab, "ninth-tail", 77)
+  tab.store(:local, "reader", `{}`, is_heard: false)
+  tab.type("Last episode read", "78")
+  tab.click(each("Save", "I finished episode 78"))
+  expect tab.is_visible("Have you read up to episode 78?")
+  tab.press("escape")
+  expect timeline(tab) == opening
+}
+
 test "an episode that doesn't exist can't be saved" {
   tab = open_tab("/series/ninth-tail")
   for typed in ["113", "-1", "", "ten", "2.5"] {

@@ -12,7 +12,15 @@ pub live reader = @saved.value
 pub live is_unreadable = @saved.is_unreadable
 pub live glimpses = @reader.survey(catalog.all())
 
-pub fn read_to(id: Str, progress: Progress) { @saved.change(it => it.read_to(id, progress)) }
+// The step is measured from the newest saved bookmark, which this tab may not have drawn yet.
+pub fn step_to(id: Str, progress: Progress) -> Bool {
+  @saved.change(it => it.step_to(id, progress))
+}
+
+pub fn leap_to(id: Str, progress: Progress) { @saved.change(it => it.read_to(id, progress)) }
+
+// Returns the bookmark that she had, for Undo.
+pub fn take_off_shelf(id: Str) -> Bookmark? { @saved.change(it => it.take_off_shelf(id)) }
 
 pub fn put_on_shelf(id: Str, bookmark: Bookmark) {
   @saved.change(it => it.put_on_shelf(id, bookmark))

@@ -3,6 +3,9 @@ import json { Json }
 import ./series { Episode, Glimpse, Progress, Series }
 import ./themes { Theme }
 
+// A longer leap than this may be a typo, such as 120 for 12, so it's asked about first.
+const longest_unasked_leap = 20
+
 // `weight` is how much a series on her shelf counts toward her taste.
 pub table Opinion | label: Str   | weight: Int {
   liked           | "Like it"    | 1
@@ -43,6 +46,32 @@ pub fn Reader.read_to(edit self, id: Str, progress: Progress) {
   } else {
     @shelf[id] = Bookmark { episode: progress, opinion: @opinion(id) else :liked }
   }
+}
+
+// Moves her bookmark, or returns false if that's a leap that she has to be asked about.
+pub fn Reader.step_to(edit self, id: Str, progress: Progress) -> Bool {
+  claim result == (progress <= (old self).progress(id) + 20)
+  claim if result { @progress(id) == progress } else { identical(self, old self) }
+  claim identical(self, Reader { ..old self, shelf: @shelf })
+  claim every other: Text {
+    other == id or @progress(other) == (old self).progress(other)
+  }
+
+  if progress - @progress(id) > longest_unasked_leap { return false }
+  @read_to(id, progress)
+  true
+}
+
+pub fn Reader.take_off_shelf(edit self, id: Str) -> Bookmark? {
+  claim result == (old @shelf).get(id) and @progress(id) == 0
+  claim identical(self, Reader { ..old self, shelf: @shelf })
+  claim every other: Text {
+    other == id or @progress(other) == (old self).progress(other)
+  }
+
+  removed = copy @shelf.get(id)
+  @read_to(id, 0)
+  removed
 }
 
 // Leaves alone a bookmark that's there already, which is newer.

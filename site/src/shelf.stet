@@ -70,8 +70,7 @@ action add_samples() {
 action remove(id: Text, title: Text) {
   overlap if running
 
-  removed = copy (library.reader.shelf.get(id) else return)
-  library.read_to(id, 0)
+  removed = library.take_off_shelf(id) else return
   if await toasts.show_with_button("{title} is off your shelf.", "Undo") {
     library.put_on_shelf(id, removed)
   }

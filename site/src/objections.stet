@@ -1,6 +1,6 @@
 // Whether a series is kept out of a reader's recommendations, and why.
 import ./reader { Reader }
-import ./series { Glimpse, Tag }
+import ./series { Glimpse, Series, Tag, has_by }
 import ./themes { Theme }
 
 pub type Objection =
@@ -48,4 +48,25 @@ pub spec fn is_acceptable(glimpse: Glimpse, reader: Reader) -> Bool {
     and glimpse.progress < glimpse.listing.episodes
     and (reader.min_free == 0
       or glimpse.progress + reader.min_free <= glimpse.listing.free_episodes)
+}
+
+// Going by the catalog's own tags, a series is never acceptable if it has a theme that she asked to
+// keep away from, and she's never left unwarned of one that she asked about.
+pub proof fn nothing_unwanted_slips_through(
+  catalog: [Series],
+  i: Int,
+  reader: Reader,
+  theme: Theme,
+) {
+  require 0 <= i < catalog.size
+
+  spec listing = catalog[i].listing
+  spec glimpse = reader.survey(catalog)[i]
+  spec last_known = max(3, min(reader.progress(listing.id), listing.episodes))
+  spec is_reached = has_by(catalog[i], theme, last_known)
+  spec is_in_run = has_by(catalog[i], theme, listing.episodes)
+
+  claim if is_reached and reader.stances.get(theme) == :avoid { not is_acceptable(glimpse, reader) }
+  claim if is_in_run and reader.warnings.get(theme) == :hide { not is_acceptable(glimpse, reader) }
+  claim if is_in_run and reader.warnings.has(theme) { glimpse.warnings.has(theme) }
 }

@@ -82,6 +82,10 @@ pub fn recommend(all: [Glimpse], reader: Reader, search: Str, order: Order) -> R
   claim every pick in result.matches { is_acceptable(pick.glimpse, reader) }
   claim every pick in result.near_misses { is_acceptable(pick.glimpse, reader) }
 
+  // What's shown of a series is its glimpse, warnings and all.
+  claim every pick in result.matches { all.has(pick.glimpse) }
+  claim every pick in result.near_misses { all.has(pick.glimpse) }
+
   // And nothing that suits her is lost.
   claim every glimpse in all {
     pick = assess(glimpse, all, reader)
@@ -100,6 +104,7 @@ pub fn recommend(all: [Glimpse], reader: Reader, search: Str, order: Order) -> R
 // The other series that have something in common with this one so far, closest first.
 pub fn similar_to(glimpse: Glimpse, all: [Glimpse], reader: Reader) -> List<Pick> {
   claim every pick in result { is_acceptable(pick.glimpse, reader) }
+  claim every pick in result { all.has(pick.glimpse) }
 
   others = all.filter(other => other.listing.id != glimpse.listing.id)
   alike = others.filter(other => not taste.shared_themes(glimpse, other).is_empty())

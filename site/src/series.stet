@@ -115,6 +115,11 @@ pub spec fn differ_only_later(
     }
 }
 
+// Whether the story has this theme, or one beneath it, by this episode. Only a proof can ask.
+pub spec fn has_by(story: Series, theme: Theme, episode: Int) -> Bool {
+  any tag in story.tags { tag.from <= episode and tag.theme.implies(theme) }
+}
+
 // The last episode that she may know about.
 pub fn Glimpse.horizon(self) -> Int { max(@progress, min(opening_episodes, @listing.episodes)) }
 
@@ -128,6 +133,7 @@ pub fn Glimpse.tag_under(self, theme: Theme) -> Tag? {
 }
 
 pub fn Glimpse.has(self, theme: Theme) -> Bool {
+  claim result == any tag in @tags { tag.theme.implies(theme) }
   claim result == (@tag_under(theme) is not none)
 
   @tags.any(tag => tag.theme.implies(theme))

@@ -1,4 +1,4 @@
-import test_tabs { css, open_tab }
+import test_tabs { css, open_tab, wait }
 import ./browsing { accept_samples }
 import ./catalog
 
@@ -22,6 +22,12 @@ test "no series' card or page names a theme that comes after its opening" {
       expect parts.any(text => text.contains(tag.theme.label)) == (tag.from <= 3)
     }
   }
+}
+
+test "just looking moves no bookmark and opts into nothing" {
+  tab = open_tab(each("/", "/shelf", "/warnings", "/series/encore"))
+  wait(1m)
+  expect tab.stored(:local, "reader") is none
 }
 
 test "going back while the page asks about a leap saves nothing" {

@@ -1,7 +1,17 @@
-import test_tabs { css, open_tab, role }
-import ./browsing { count_of, matches, on_card, pick }
+import json
+import test_tabs { BrowserTab, css, open_blank_tab, open_tab, role }
+import ./browsing { accept_samples, count_of, matches, on_card, pick, read_to }
+import ./reader { Reader }
 
 with test_tabs
+
+fn open_warned(address: Str, about: [Theme], response: Response) -> BrowserTab {
+  tab = open_blank_tab()
+  warned = Reader { warnings: Map.of(about, theme => (theme, response)) }
+  tab.store(:local, "reader", json.encode(warned))
+  tab.visit(address)
+  tab
+}
 
 test "a warning has a count only once it's on" {
   tab = open_tab("/warnings")
@@ -56,4 +66,63 @@ test "she's told if her warnings were lost with a damaged save" {
   tab.store(:local, "reader", "nonsense")
   tab.reload()
   expect tab.has_text(css("main > .alert"), "your warnings are off")
+}
+
+test "hiding Betrayal hides every series that ever has it, or has Infidelity" {
+  tab = open_warned("/", [:betrayal], :hide)
+  tab.click("8 left out, and why")
+  expect tab.texts(css("#left-out dt")) == [
+    "The Ninth Tail", "Rank F Janitor", "The King's Taster", "Plum Blossom Blade",
+    "A Contract for Spring", "The Celadon Job", "The Dead of Hanyang", "The Glass Heiress",
+  ]
+}
+
+test "a series has all its flags as a match, as a near miss, on its page and as a similar one" {
+  both: List<Text> = ["Death and Betrayal, somewhere in the run"]
+  tab = open_warned("/", [:death, :illness, :betrayal], :flag)
+  expect on_card(tab, "royal-taster", ".warned") == both
+  tab.click("Look for Period drama")
+  tab.click("Look for Comedy")
+  expect tab.texts(css("#near-misses [data-series=royal-taster] .warned")) == both
+  tab.click("The King's Taster")
+  expect tab.texts(css(".about .warned")) == both
+  tab.visit("/series/hanyang-dead")
+  expect tab.texts(css("#similar [data-series=royal-taster] .warned")) == both
+}
+
+test "a hidden series isn't offered as a similar one" {
+  response = each(Response.flag, Response.hide)
+  tab = open_warned("/series/apartment-404", [:betrayal], response)
+  expect tab.texts(css("#similar h3")).has("The Ninth Tail") == (response == :flag)
+}
+
+test "every warning that's on has a row, where it can be changed" {
+  labels = open_warned("/warnings", Theme.all, :flag).texts(css(".setting b"))
+  for theme in Theme.all { expect labels.has(theme.label) }
+}
+
+test "no other control turns a warning on or off" {
+  set_time_limit(120s)
+  tab = open_warned("/shelf", [:death], :hide)
+  accept_samples(tab)
+  tab.click("Remove Tower Delivery")
+  tab.click("Undo")
+  read_to(tab, "ten-ring", 50)
+  tab.click("I finished episode 51")
+  tab.click("Love it")
+  tab.click("Find")
+  tab.click("Avoid Death")
+  tab.click("Avoid Abuse")
+  tab.type("Free episodes left", "5")
+  tab.click("Clear filters")
+  saved = json.decode<Reader>(tab.stored(:local, "reader") else "")
+  expect saved.warnings.keys() == [:death] and saved.warnings.get(:death) == :hide
+}
+
+test "a tab that missed a new warning doesn't save over it" {
+  tab = open_tab("/series/cat-landlord")
+  tab.store(:local, "reader", `{"warnings":[["death","flag"]]}`, is_heard: false)
+  tab.click("I finished episode 1")
+  tab.reload()
+  expect tab.texts(css(".about .warned")) == ["Death, somewhere in the run"]
 }

@@ -175,6 +175,11 @@ async function tour(tab, site, reader) {
   for (const order of ["most_free", "shortest", "title"]) await visit(`/?order=${order}`);
   for (const word of ["betrayal", "death", "romance"]) await visit(`/?search=${word}`);
   await visit("/series/nothing");
+  if (reader === newcomer) {
+    await visit("/shelf");
+    await tab.run(clickAll, ".empty button");
+    await look("/shelf with the samples offered", "dialog[open]");
+  }
   return screens;
 }
 

@@ -12,9 +12,18 @@ pub live reader = @saved.value
 pub live is_unreadable = @saved.is_unreadable
 pub live glimpses = @reader.survey(catalog.all())
 
+type TooFar {}
+
 // The step is measured from the newest saved bookmark, which this tab may not have drawn yet.
 pub fn step_to(id: Str, progress: Progress) -> Bool {
-  @saved.change(it => it.step_to(id, progress))
+  // Only a change that fails isn't saved.
+  @saved.change(it => {
+    if not it.step_to(id, progress) { fail TooFar {} }
+  }) catch _ {
+    return false
+  }
+
+  true
 }
 
 pub fn leap_to(id: Str, progress: Progress) { @saved.change(it => it.read_to(id, progress)) }

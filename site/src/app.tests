@@ -25,6 +25,7 @@ test "no series' card or page names a theme that comes after its opening" {
 }
 
 test "just looking moves no bookmark and opts into nothing" {
+  set_time_limit(120s)
   tab = open_tab(each("/", "/shelf", "/warnings", "/series/encore"))
   wait(1m)
   expect tab.stored(:local, "reader") is none

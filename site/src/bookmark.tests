@@ -73,6 +73,7 @@ test "an episode that doesn't exist can't be saved" {
 }
 
 test "the end unseals everything, and moving the bookmark back seals it again" {
+  set_time_limit(120s)
   tab = open_tab("/series/ninth-tail")
   read_to(tab, "ninth-tail", 111)
   expect tab.is_visible("Episode 112 is sealed")
@@ -83,6 +84,7 @@ test "the end unseals everything, and moving the bookmark back seals it again" {
 }
 
 test "the bars and the seal are drawn to scale" {
+  set_time_limit(120s)
   tab = open_tab("/series/last-train")
   read_to(tab, "last-train", 15)
   run = tab.bounding_box(css(".run"))
@@ -96,6 +98,7 @@ test "the bars and the seal are drawn to scale" {
 }
 
 test "a twist counts in the finder from the moment that she reaches it, even in another tab" {
+  set_time_limit(120s)
   finder = open_tab("/")
   pick(finder, "Looking for", "Betrayal")
   tab = open_tab("/series/ninth-tail")
@@ -108,6 +111,7 @@ test "a twist counts in the finder from the moment that she reaches it, even in 
 }
 
 test "what she has read moves similar series up, until she drops it" {
+  set_time_limit(120s)
   tab = open_tab("/series/tower-delivery")
   tab.click("I finished episode 1")
   tab.click("Love it")

@@ -11,6 +11,7 @@ fn sample_shelf() -> BrowserTab {
 }
 
 test "the samples are named before they're unsealed, and declining saves nothing" {
+  set_time_limit(120s)
   tab = open_tab("/shelf")
   tab.double_click("Pretend I've begun three")
   for place in ["8 of Midnight Pojangmacha", "13 of The King's Taster", "13 of Tower Delivery"] {

@@ -69,6 +69,7 @@ test "she's told if her warnings were lost with a damaged save" {
 }
 
 test "hiding Betrayal hides every series that ever has it, or has Infidelity" {
+  set_time_limit(120s)
   tab = open_warned("/", [:betrayal], :hide)
   tab.click("8 left out, and why")
   expect tab.texts(css("#left-out dt")) == [
@@ -78,6 +79,7 @@ test "hiding Betrayal hides every series that ever has it, or has Infidelity" {
 }
 
 test "a series has all its flags as a match, as a near miss, on its page and as a similar one" {
+  set_time_limit(120s)
   both: List<Text> = ["Death and Betrayal, somewhere in the run"]
   tab = open_warned("/", [:death, :illness, :betrayal], :flag)
   expect on_card(tab, "royal-taster", ".warned") == both

@@ -1,5 +1,7 @@
 // Steps and questions that the page tests share.
+import json
 import test_tabs { BrowserTab, css, role }
+import ./reader { Reader }
 
 pub fn matches(tab: BrowserTab) -> List<Text> { tab.texts(css("#matches h3")) }
 
@@ -30,4 +32,8 @@ pub fn timeline(tab: BrowserTab) -> List<Text> { tab.texts(css(".timeline b")) }
 pub fn accept_samples(tab: BrowserTab) {
   tab.click("Pretend I've begun three")
   tab.click("Unseal them")
+}
+
+pub fn saved_reader(tab: BrowserTab) -> Reader {
+  json.decode<Reader>(tab.stored(:local, "reader") else "\{}")
 }

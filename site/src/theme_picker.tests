@@ -1,4 +1,5 @@
 import test_tabs { css, open_tab }
+import ./browsing { saved_reader }
 
 with test_tabs
 
@@ -21,4 +22,29 @@ test "a theme that she has chosen isn't said not to exist" {
   expect tab.screen().contains("No theme has that name.")
   tab.type(field, "gore")
   expect not tab.screen().contains("No theme has that name.")
+}
+
+// The names of themes, and their first three letters, that fit more than one theme.
+fn ambiguous_texts() -> List<Text> {
+  texts: List<Text> = Theme.all.flat_map(theme => ["{theme.label}", "{theme.label[..3]}"])
+  shared = texts.filter(text => Theme.all.count(it => text_search.contains(it.label, text)) > 1)
+  Set.of(shared).keys()
+}
+
+test "entering the same text twice chooses one theme, which is the one that it names" {
+  set_time_limit(120s)
+  tab = open_tab("/warnings")
+  for text in ambiguous_texts() {
+    tab.store(:local, "reader", none)
+    for _ in 0..2 {
+      tab.type(field, text)
+      tab.press("enter")
+    }
+
+    chosen = saved_reader(tab).warnings.keys()
+    expect chosen.size == 1
+    if Theme.all.first_where(theme => theme.label == text) is some(named) {
+      expect chosen == [named]
+    }
+  }
 }

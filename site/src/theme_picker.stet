@@ -26,7 +26,7 @@ pub view ThemePicker(
       placeholder={if chosen.is_empty() { placeholder }}
       no_options="No theme has that name."
       chosen={chosen.map(option_for)}
-      options={@offered.map(option_for)}
+      options={@offered.map(theme => offer_of(theme, chosen))}
       on.search={@typed = value}
       on.change={change(value)}
     />
@@ -34,3 +34,10 @@ pub view ThemePicker(
 }
 
 fn option_for(theme: Theme) -> Option { Option { value: theme.name, label: theme.label } }
+
+// MultiSelect leaves a chosen theme out of its list, where Enter would then take the next one, such
+// as "Death of a lead" for "Death". So a stand-in keeps its place, and picking that does nothing.
+fn offer_of(theme: Theme, chosen: [Theme]) -> Option {
+  if not chosen.has(theme) { return option_for(theme) }
+  Option { value: "chosen {theme.name}", label: "{theme.label} (already chosen)" }
+}

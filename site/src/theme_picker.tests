@@ -1,4 +1,4 @@
-import test_tabs { css, open_tab }
+import test_tabs { css, open_tab, role }
 import ./browsing { saved_reader }
 
 with test_tabs
@@ -12,6 +12,13 @@ test "naming a warning that's on already doesn't opt her into a narrower one" {
   tab.type(field, "death")
   tab.press("enter")
   expect tab.texts(css("[data-warning=death_of_a_lead] small")) == ["Covered by Death"]
+  expect tab.count(css(".chip")) == 1
+
+  // She can still ask for it.
+  tab.type(field, "death")
+  tab.press("down")
+  tab.press("enter")
+  expect saved_reader(tab).warnings.keys() == [:death, :death_of_a_lead]
 }
 
 test "a theme that she has chosen isn't said not to exist" {
@@ -22,6 +29,7 @@ test "a theme that she has chosen isn't said not to exist" {
   expect tab.screen().contains("No theme has that name.")
   tab.type(field, "gore")
   expect not tab.screen().contains("No theme has that name.")
+  expect tab.texts(role(:option)) == ["Gore (already chosen)"]
 }
 
 // The names of themes, and their first three letters, that fit more than one theme.

@@ -1,12 +1,19 @@
 // A tab can miss another's save, as when it's frozen, and so draw controls that are out of date.
 import json
-import test_tabs { BrowserTab, open_tab }
+import test_tabs { BrowserTab, open_tab, wait }
 import ./browsing { pick, saved_reader }
 
 with test_tabs
 
 fn save_unheard(tab: BrowserTab, newer: Reader) {
   tab.store(:local, "reader", json.encode(newer), is_heard: false)
+}
+
+// Has the tab draw one reader while another is saved.
+fn fall_behind(tab: BrowserTab, drawn: Reader, newer: Reader) {
+  tab.store(:local, "reader", json.encode(drawn))
+  wait(1s)
+  save_unheard(tab, newer)
 }
 
 fn read_as_far_as(episode: Progress) -> Reader {
@@ -50,4 +57,69 @@ test "adding a warning in a tab that missed her hiding it doesn't turn Hide into
   save_unheard(tab, with_warning(:hide))
   pick(tab, "Any theme can be a warning", "Betrayal")
   expect saved_reader(tab).warnings.get(:betrayal) == :hide
+}
+
+test "whatever a tab missed, finishing an episode leaves her at least that far, and no further back" {
+  set_time_limit(120s)
+  tab = open_tab(each("/series/ninth-tail", "/shelf"))
+  for drawn in [1, 9] {
+    for newer in [0, 1, 2, 9, 10, 11, 112] {
+      fall_behind(tab, read_as_far_as(drawn), read_as_far_as(newer))
+      tab.click("I finished episode {drawn + 1}")
+      expect saved_reader(tab) == read_as_far_as(max(newer, drawn + 1))
+    }
+  }
+}
+
+test "whatever a tab missed, a control for seeking or avoiding does what it was drawn to do" {
+  set_time_limit(120s)
+  (stance, button, field) = each(
+    (Stance.seek, "Look for Violence", "Looking for"),
+    (Stance.avoid, "Avoid Violence", "Avoiding"),
+  )
+  is_by_tree = each(true, false)
+  stances: List<Stance?> = [none, :seek, :avoid]
+  tab = open_tab("/?search=hanyang")
+  for drawn in stances {
+    for newer in stances {
+      fall_behind(tab, with_stance(drawn), with_stance(newer))
+      is_giving_up = drawn == stance
+      if is_by_tree {
+        tab.click(button)
+      } else if is_giving_up {
+        tab.click("Remove: Violence")
+      } else {
+        pick(tab, field, "Violence")
+      }
+
+      expected: Stance? = if not is_giving_up {
+        stance
+      } else if newer != stance {
+        newer
+      } else {
+        none
+      }
+
+      expect saved_reader(tab) == with_stance(expected)
+    }
+  }
+}
+
+test "whatever a tab missed, a control for a warning does what it was drawn to do" {
+  set_time_limit(120s)
+  responses: List<Response?> = [none, :flag, :hide]
+  buttons: List<(Text, Response?)> = [
+    ("Off", none), ("Flag", :flag), ("Hide", :hide), ("Remove", none),
+  ]
+  tab = open_tab("/warnings")
+  for newer in responses {
+    fall_behind(tab, with_warning(none), with_warning(newer))
+    pick(tab, "Any theme can be a warning", "Betrayal")
+    expect saved_reader(tab) == with_warning(newer else :flag)
+    for (button, expected) in buttons {
+      fall_behind(tab, with_warning(:flag), with_warning(newer))
+      tab.click("{button}: Betrayal")
+      expect saved_reader(tab) == with_warning(expected)
+    }
+  }
 }

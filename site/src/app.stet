@@ -25,9 +25,10 @@ claim before library.put_on_shelf(id, place) {
 // Nothing else changes what's saved. A function that's added here has to say, in reader.stet, what
 // it does to her bookmarks and warnings.
 claim never uses Storage.set except [
-  library.step_to, library.leap_to, library.take_off_shelf, library.put_on_shelf,
-  library.set_opinion, library.toggle_stance, library.set_min_free, library.clear_filters,
-  library.set_warning,
+  library.step_to, library.finish_episode, library.leap_to,
+  library.take_off_shelf, library.put_on_shelf, library.set_opinion,
+  library.take_stance, library.drop_stance, library.set_min_free, library.clear_filters,
+  library.add_warning, library.set_warning,
 ]
 
 pub view Layout(children: view()) {

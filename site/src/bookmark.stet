@@ -8,8 +8,7 @@ import ./series { Glimpse, Listing, Progress }
 
 const double_click_time = 500ms
 
-fn move_bookmark(id: Text, episode: Progress) {
-  if library.step_to(id, episode) { return }
+fn offer_leap(id: Text, episode: Progress) {
   if await has_read_to(episode) { library.leap_to(id, episode) }
 }
 
@@ -26,7 +25,10 @@ pub view NextEpisode(glimpse: Glimpse, ...button) {
   action advance() {
     skip if running
 
-    await move_bookmark(glimpse.listing.id, glimpse.progress + 1)
+    id = glimpse.listing.id
+    next = glimpse.progress + 1
+    if not library.finish_episode(id, next) { await offer_leap(id, next) }
+
     await sleep(double_click_time)
   }
 
@@ -59,7 +61,8 @@ pub view BookmarkForm(glimpse: Glimpse) {
     skip if running
 
     episode = @target else return
-    await move_bookmark(glimpse.listing.id, episode)
+    id = glimpse.listing.id
+    if not library.step_to(id, episode) { await offer_leap(id, episode) }
   }
 
   <form on.submit={save()}>

@@ -12,14 +12,16 @@ pub view Filters() {
       label="Looking for"
       placeholder="Ghosts, food…"
       chosen={@reader.themes_to(:seek)}
-      on.toggle={library.toggle_stance(value, :seek)}
+      on.add={library.take_stance(value, :seek)}
+      on.remove={library.drop_stance(value, :seek)}
     />
     <ThemePicker
       id="avoid"
       label="Avoiding"
       placeholder="Horror, gore…"
       chosen={@reader.themes_to(:avoid)}
-      on.toggle={library.toggle_stance(value, :avoid)}
+      on.add={library.take_stance(value, :avoid)}
+      on.remove={library.drop_stance(value, :avoid)}
     />
     <div class="field free">
       <div class="caption">

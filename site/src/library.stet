@@ -1,9 +1,12 @@
 // The page's state, which is one Reader, saved in the browser. The views get the catalog only from
 // here, as glimpses.
+//
+// A change is made to the newest saved Reader, which this tab may not have drawn yet. So each says
+// what she asked for, and none is a toggle.
 import storage
 import ./catalog
 import ./reader { Bookmark, Opinion, Reader, Response, Stance }
-import ./series { Progress }
+import ./series { Episode, Progress }
 import ./themes { Theme }
 
 live saved = storage.slot("reader", Reader {})
@@ -14,11 +17,21 @@ pub live glimpses = @reader.survey(catalog.all())
 
 type TooFar {}
 
-// The step is measured from the newest saved bookmark, which this tab may not have drawn yet.
+// These two return false for a leap that she has to be asked about.
 pub fn step_to(id: Str, progress: Progress) -> Bool {
   // Only a change that fails isn't saved.
   @saved.change(it => {
     if not it.step_to(id, progress) { fail TooFar {} }
+  }) catch _ {
+    return false
+  }
+
+  true
+}
+
+pub fn finish_episode(id: Str, episode: Episode) -> Bool {
+  @saved.change(it => {
+    if not it.finish_episode(id, episode) { fail TooFar {} }
   }) catch _ {
     return false
   }
@@ -37,7 +50,15 @@ pub fn put_on_shelf(id: Str, bookmark: Bookmark) {
 
 pub fn set_opinion(id: Str, opinion: Opinion) { @saved.change(it => it.set_opinion(id, opinion)) }
 
-pub fn toggle_stance(theme: Theme, stance: Stance) { @saved.change(it => it.toggle(theme, stance)) }
+pub fn take_stance(theme: Theme, stance: Stance) {
+  @saved.change(it => it.take_stance(theme, stance))
+}
+
+pub fn drop_stance(theme: Theme, stance: Stance) {
+  @saved.change(it => it.drop_stance(theme, stance))
+}
+
+pub fn add_warning(theme: Theme) { @saved.change(it => it.add_warning(theme)) }
 
 pub fn set_warning(theme: Theme, response: Response?) {
   @saved.change(it => it.set_warning(theme, response))

@@ -62,6 +62,23 @@ pub fn Reader.step_to(edit self, id: Str, progress: Progress) -> Bool {
   true
 }
 
+// Like step_to, but finishing an episode never loses her place.
+pub fn Reader.finish_episode(edit self, id: Str, episode: Episode) -> Bool {
+  claim result == (episode <= (old self).progress(id) + 20)
+  claim if result {
+    @progress(id) == max(episode, (old self).progress(id))
+  } else {
+    identical(self, old self)
+  }
+
+  claim identical(self, Reader { ..old self, shelf: @shelf })
+  claim every other: Text {
+    other == id or @progress(other) == (old self).progress(other)
+  }
+
+  episode <= @progress(id) or @step_to(id, episode)
+}
+
 pub fn Reader.take_off_shelf(edit self, id: Str) -> Bookmark? {
   claim result == (old @shelf).get(id) and @progress(id) == 0
   claim identical(self, Reader { ..old self, shelf: @shelf })
@@ -91,17 +108,39 @@ pub fn Reader.set_opinion(edit self, id: Str, opinion: Opinion) {
   if edit @shelf.get(id) is some(bookmark) { bookmark.opinion = opinion }
 }
 
-// Takes this stance on a theme in place of any other, or gives it up if she already has it.
-pub fn Reader.toggle(edit self, theme: Theme, stance: Stance) {
-  claim (@stances.get(theme) == stance) == ((old @stances).get(theme) != stance)
+// Takes this stance on a theme in place of any other.
+pub fn Reader.take_stance(edit self, theme: Theme, stance: Stance) {
+  claim @stances.get(theme) == stance
   claim identical(self, Reader { ..old self, stances: @stances })
   claim every other: Theme {
     other == theme or @stances.get(other) == (old @stances).get(other)
   }
 
-  was_taken = @stances.get(theme) == stance
   @stances.retain((other, _) => other != theme)
-  if not was_taken { @stances[theme] = stance }
+  @stances[theme] = stance
+}
+
+// Giving up looking for a theme never stops her avoiding it, or the other way round.
+pub fn Reader.drop_stance(edit self, theme: Theme, stance: Stance) {
+  spec had = (old @stances).get(theme)
+  claim if had == stance { not @stances.has(theme) } else { @stances.get(theme) == had }
+  claim identical(self, Reader { ..old self, stances: @stances })
+  claim every other: Theme {
+    other == theme or @stances.get(other) == (old @stances).get(other)
+  }
+
+  if @stances.get(theme) == stance { @stances.retain((other, _) => other != theme) }
+}
+
+// A new warning flags, and one that's on already stays as it is.
+pub fn Reader.add_warning(edit self, theme: Theme) {
+  claim @warnings.get(theme) == ((old @warnings).get(theme) else :flag)
+  claim identical(self, Reader { ..old self, warnings: @warnings })
+  claim every other: Theme {
+    other == theme or @warnings.get(other) == (old @warnings).get(other)
+  }
+
+  if not @warnings.has(theme) { @warnings[theme] = :flag }
 }
 
 // With none, she opts out of the warning.

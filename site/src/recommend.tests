@@ -74,7 +74,7 @@ test "a theme's count is how many matches would be left if she sought it" (reade
   theme = each(Theme.fantasy, Theme.ghosts, Theme.food, Theme.abuse)
   if reader.stances.has(theme) { return }
   var seeking = copy reader
-  seeking.toggle(theme, :seek)
+  seeking.take_stance(theme, :seek)
   expect results(reader).count_with(theme) == results(seeking).matches.size
 }
 
@@ -100,7 +100,7 @@ fn labels_where(is_wanted: fn(Theme) -> Bool) -> List<Text> {
 test "avoiding any theme drops the series that the outline puts beneath it, and no others" {
   for broad in Theme.all {
     var reader = Reader {}
-    reader.toggle(broad, :avoid)
+    reader.take_stance(broad, :avoid)
     expect titles(matches_in(one_of_each(3), reader)) == labels_where(it => not covers(broad, it))
     expect matches_in(one_of_each(4), reader).size == Theme.all.size
   }

@@ -3,20 +3,22 @@ import text_search
 import widgets/combobox { MultiSelect, Option }
 import ./themes { Theme }
 
-// `on.toggle` hears of each theme that's added or removed.
 pub view ThemePicker(
   id: HtmlName,
   label: Str,
   placeholder: Str,
   chosen: [Theme],
-  on.toggle: Theme,
+  on.add: Theme,
+  on.remove: Theme,
 ) {
   var typed = ""
   live offered = Theme.all.filter(theme => text_search.contains(theme.label, @typed.trim()))
 
   fn change(options: [Option]) {
     changed = Theme.all.filter(theme => chosen.has(theme) != options.has(option_for(theme)))
-    for theme in changed { on.toggle(theme) }
+    for theme in changed {
+      if options.has(option_for(theme)) { on.add(theme) } else { on.remove(theme) }
+    }
   }
 
   <div class="field picker-{id}">

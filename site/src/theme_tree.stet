@@ -2,6 +2,7 @@
 import icons { Icon }
 import extra/tree_view { Item, Row, Tree }
 import ./library
+import ./reader { Stance }
 import ./recommend { Results }
 import ./themes { Theme }
 
@@ -39,14 +40,22 @@ view Name(theme: Theme, count: Int) {
 }
 
 view Buttons(theme: Theme) {
-  stance = library.reader.stances.get(theme)
+  live stance = library.reader.stances.get(theme)
+
+  fn press(pressed: Stance) {
+    if @stance == pressed {
+      library.drop_stance(theme, pressed)
+    } else {
+      library.take_stance(theme, pressed)
+    }
+  }
 
   <button
     class="seek"
     aria-label="Look for {theme.label}"
     data-tip="Look for this"
-    aria-pressed={stance == :seek}
-    on.click={library.toggle_stance(theme, :seek)}
+    aria-pressed={@stance == :seek}
+    on.click={press(:seek)}
   >
     <Icon name={icons.plus}/>
   </button>
@@ -54,8 +63,8 @@ view Buttons(theme: Theme) {
     class="avoid"
     aria-label="Avoid {theme.label}"
     data-tip="Avoid this and all beneath it"
-    aria-pressed={stance == :avoid}
-    on.click={library.toggle_stance(theme, :avoid)}
+    aria-pressed={@stance == :avoid}
+    on.click={press(:avoid)}
   >
     <Icon name={icons.ban}/>
   </button>

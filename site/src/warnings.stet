@@ -42,7 +42,8 @@ view OtherWarnings() {
       label="Any theme can be a warning"
       placeholder="Love triangle, infidelity…"
       chosen={@chosen}
-      on.toggle={library.set_warning(value, if @chosen.has(value) { none } else { :flag })}
+      on.add={library.add_warning(value)}
+      on.remove={library.set_warning(value, none)}
     />
     for theme in @chosen if not theme.is_sensitive() { <Warning theme={theme}/> }
   </section>

@@ -13,6 +13,13 @@ pub fn Likeness.points(self) -> Int { @shared.size * @opinion.weight }
 pub fn shared_themes(a: Glimpse, b: Glimpse) -> List<Theme> {
   claim every theme in result { a.has(theme) and b.has(theme) }
 
+  // A theme is shared just when each series has it by a tag that isn't sensitive.
+  claim every theme: Theme {
+    result.has(theme)
+      == ((any tag in a.tags { tag.theme.implies(theme) and not tag.theme.is_sensitive() })
+        and (any tag in b.tags { tag.theme.implies(theme) and not tag.theme.is_sensitive() }))
+  }
+
   Theme.all.filter(theme => a.has(theme) and b.has(theme) and not theme.is_sensitive())
 }
 

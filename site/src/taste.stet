@@ -9,18 +9,16 @@ pub data Likeness { title: Text, opinion: Opinion, shared: List<Theme> }
 pub fn Likeness.points(self) -> Int { @shared.size * @opinion.weight }
 
 // Broader themes count too, so two ghost stories are closer than a ghost story and a fox tale.
-// Sensitive ones don't, since sitting through a death isn't a request for more.
+// Sensitive tags don't, since sitting through a death isn't a request for more.
 pub fn shared_themes(a: Glimpse, b: Glimpse) -> List<Theme> {
   claim every theme in result { a.has(theme) and b.has(theme) }
 
-  // A theme is shared just when each series has it by a tag that isn't sensitive.
-  claim every theme: Theme {
-    result.has(theme)
-      == ((any tag in a.tags { tag.theme.implies(theme) and not tag.theme.is_sensitive() })
-        and (any tag in b.tags { tag.theme.implies(theme) and not tag.theme.is_sensitive() }))
-  }
+  Theme.all.filter(theme => counts_for_taste(a, theme) and counts_for_taste(b, theme))
+}
 
-  Theme.all.filter(theme => a.has(theme) and b.has(theme) and not theme.is_sensitive())
+// It's the tag that's judged and not the theme, or a murder would count as Crime and Suspense.
+fn counts_for_taste(glimpse: Glimpse, theme: Theme) -> Bool {
+  glimpse.tags.any(tag => tag.theme.implies(theme) and not tag.theme.is_sensitive())
 }
 
 // Leaves out what goes without saying, as "Fantasy" does beside "Ghosts".

@@ -18,7 +18,15 @@ pub fn objection_to(glimpse: Glimpse, reader: Reader) -> Objection? {
     reader.stances.get(theme) == :avoid and glimpse.tags.has(tag) and tag.theme.implies(theme)
   }
 
-  claim if result is some(:warned(theme)) { glimpse.warnings.has(theme) }
+  claim if result is some(:warned(theme)) {
+    glimpse.warnings.has(theme) and (reader.warnings.get(theme) == :hide or avoids(reader, theme))
+  }
+
+  claim if result is some(:dropped) { reader.opinion(glimpse.listing.id) == :dropped }
+  claim if result is some(:finished) { glimpse.progress == glimpse.listing.episodes }
+  claim if result is some(:too_few_free) {
+    reader.min_free > max(0, glimpse.listing.free_episodes - glimpse.progress)
+  }
 
   for tag in glimpse.tags {
     if reader.avoided_over(tag.theme) is some(theme) { return :avoided(theme, tag) }

@@ -36,10 +36,9 @@ pub fn Reader.opinion(self, id: Str) -> Opinion? { @shelf.get(id)?.opinion }
 // Moves her bookmark, and keeps her opinion. At 0 the series leaves the shelf.
 pub fn Reader.read_to(edit self, id: Str, progress: Progress) {
   claim @progress(id) == progress
+  claim if progress > 0 and (old @shelf).has(id) { @opinion(id) == (old self).opinion(id) }
   claim identical(self, Reader { ..old self, shelf: @shelf })
-  claim every other: Text {
-    other == id or @progress(other) == (old self).progress(other)
-  }
+  claim every other: Text { other == id or @shelf.get(other) == (old @shelf).get(other) }
 
   if progress == 0 {
     @shelf.retain((other, _) => other != id)
@@ -53,9 +52,7 @@ pub fn Reader.step_to(edit self, id: Str, progress: Progress) -> Bool {
   claim result == (progress <= (old self).progress(id) + 20)
   claim if result { @progress(id) == progress } else { identical(self, old self) }
   claim identical(self, Reader { ..old self, shelf: @shelf })
-  claim every other: Text {
-    other == id or @progress(other) == (old self).progress(other)
-  }
+  claim every other: Text { other == id or @shelf.get(other) == (old @shelf).get(other) }
 
   if progress - @progress(id) > longest_unasked_leap { return false }
   @read_to(id, progress)
@@ -72,9 +69,7 @@ pub fn Reader.finish_episode(edit self, id: Str, episode: Episode) -> Bool {
   }
 
   claim identical(self, Reader { ..old self, shelf: @shelf })
-  claim every other: Text {
-    other == id or @progress(other) == (old self).progress(other)
-  }
+  claim every other: Text { other == id or @shelf.get(other) == (old @shelf).get(other) }
 
   episode <= @progress(id) or @step_to(id, episode)
 }
@@ -82,9 +77,7 @@ pub fn Reader.finish_episode(edit self, id: Str, episode: Episode) -> Bool {
 pub fn Reader.take_off_shelf(edit self, id: Str) -> Bookmark? {
   claim result == (old @shelf).get(id) and @progress(id) == 0
   claim identical(self, Reader { ..old self, shelf: @shelf })
-  claim every other: Text {
-    other == id or @progress(other) == (old self).progress(other)
-  }
+  claim every other: Text { other == id or @shelf.get(other) == (old @shelf).get(other) }
 
   removed = copy @shelf.get(id)
   @read_to(id, 0)
@@ -104,6 +97,7 @@ pub fn Reader.set_opinion(edit self, id: Str, opinion: Opinion) {
   claim if (old @shelf).has(id) { @opinion(id) == opinion }
   claim identical(self, Reader { ..old self, shelf: @shelf })
   claim every any_id: Text { @progress(any_id) == (old self).progress(any_id) }
+  claim every other: Text { other == id or @shelf.get(other) == (old @shelf).get(other) }
 
   if edit @shelf.get(id) is some(bookmark) { bookmark.opinion = opinion }
 }

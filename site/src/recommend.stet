@@ -82,6 +82,11 @@ pub fn recommend(all: [Glimpse], reader: Reader, search: Str, order: Order) -> R
   claim every pick in result.matches { is_acceptable(pick.glimpse, reader) }
   claim every pick in result.near_misses { is_acceptable(pick.glimpse, reader) }
 
+  // She knows each match to have all that she's seeking.
+  claim every pick in result.matches {
+    every theme, stance in reader.stances { stance != :seek or pick.glimpse.has(theme) }
+  }
+
   // What's shown of a series is its glimpse, warnings and all.
   claim every pick in result.matches { all.has(pick.glimpse) }
   claim every pick in result.near_misses { all.has(pick.glimpse) }

@@ -81,10 +81,12 @@ function build(name, catalogText) {
 async function snapshot(selector) {
   // This leaves out the router's hidden note to screen readers, which comes and goes on a timer.
   const drawn = `head > :is(title, meta), body > :not([style*="clip-path: inset(50%)"])`;
+  // And the note that Stet stores at a save, which holds the site's port and the time.
+  const isOurs = ([key]) => !key.startsWith("stet:newest build ");
   const read = () =>
     [
       location.pathname + location.search + location.hash,
-      JSON.stringify(Object.entries(localStorage).sort()),
+      JSON.stringify(Object.entries(localStorage).filter(isOurs).sort()),
       [...document.querySelectorAll("input, select")].map((field) => field.value),
       ...[...document.querySelectorAll(drawn)].map((element) => element.outerHTML),
     ].join("\n");
@@ -133,6 +135,15 @@ function clickAll(selector) {
   return targets.length > 0;
 }
 
+// Runs in the page. Asks to move the bookmark to the last episode.
+async function proposeLeap() {
+  const field = document.querySelector("#episode");
+  field.value = document.querySelector("[type=range]").max;
+  field.dispatchEvent(new Event("input", { bubbles: true }));
+  await new Promise(requestAnimationFrame);
+  field.form.requestSubmit();
+}
+
 // Loads the page afresh as this reader, and returns her shelf.
 async function openShelf(tab, site, reader) {
   const [stances, warnings] = [reader.stances, reader.warnings].map(Object.entries);
@@ -143,7 +154,7 @@ async function openShelf(tab, site, reader) {
   return tab.run(snapshot, "main h1");
 }
 
-// Returns each screen that she can see without moving a bookmark or changing a warning, by name.
+// Returns each screen that she can see without reading on or changing a warning, by name.
 async function tour(tab, site, reader) {
   const screens = new Map();
   const look = async (name, selector) => screens.set(name, await tab.run(snapshot, selector));
@@ -172,13 +183,22 @@ async function tour(tab, site, reader) {
   // A newcomer opens every series. The others open their own, and one that they haven't begun.
   const ownPages = [...Object.keys(reader.shelf), "glass-heiress"].map((id) => `/series/${id}`);
   for (const address of reader === newcomer ? seriesPages : ownPages) await visit(address);
+  await visit("/series/glass-heiress");
+  await tab.run(proposeLeap);
+  await look("the question about a leap", "dialog[open]");
+  await tab.run(clickAll, "dialog [autofocus]");
+  await look("the leap declined", "body:not(:has(dialog[open]))");
+
   for (const order of ["most_free", "shortest", "title"]) await visit(`/?order=${order}`);
   for (const word of ["betrayal", "death", "romance"]) await visit(`/?search=${word}`);
   await visit("/series/nothing");
+  await visit("/shelf");
   if (reader === newcomer) {
-    await visit("/shelf");
     await tab.run(clickAll, ".empty button");
     await look("/shelf with the samples offered", "dialog[open]");
+  } else {
+    await tab.run(clickAll, "article:first-of-type [aria-label^=Remove]");
+    await look("/shelf with Undo offered", "[data-kind] button");
   }
   return screens;
 }

@@ -1,6 +1,6 @@
 import json
 import test_tabs { BrowserTab, css, open_blank_tab, open_tab, role }
-import ./browsing { accept_samples, count_of, matches, on_card, pick, read_to }
+import ./browsing { accept_samples, count_of, matches, on_card, pick, read_to, saved_reader }
 import ./reader { Reader }
 
 with test_tabs
@@ -117,7 +117,7 @@ test "no other control turns a warning on or off" {
   tab.click("Avoid Abuse")
   tab.type("Free episodes left", "5")
   tab.click("Clear filters")
-  saved = json.decode<Reader>(tab.stored(:local, "reader") else "")
+  saved = saved_reader(tab)
   expect saved.warnings.keys() == [:death] and saved.warnings.get(:death) == :hide
 }
 

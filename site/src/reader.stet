@@ -170,6 +170,11 @@ pub fn Reader.themes_to(self, stance: Stance) -> List<Theme> {
 
 // The avoided theme that rules this one out, which is the theme itself or a broader one.
 pub fn Reader.avoided_over(self, theme: Theme) -> Theme? {
+  claim if result is some(broad) { @stances.get(broad) == :avoid and theme.implies(broad) }
+  claim if result is none {
+    every broad, stance in @stances { stance != :avoid or not theme.implies(broad) }
+  }
+
   @themes_to(:avoid).first_where(broad => theme.implies(broad))
 }
 

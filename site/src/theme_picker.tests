@@ -1,4 +1,4 @@
-import test_tabs { css, open_tab, role }
+import test_tabs { BrowserTab, css, open_tab, role }
 import ./browsing { saved_reader }
 
 with test_tabs
@@ -55,4 +55,24 @@ test "entering the same text twice chooses one theme, which is the one that it n
       expect chosen == [named]
     }
   }
+}
+
+fn flag_death_and_hide_suicide() -> BrowserTab {
+  tab = open_tab("/warnings")
+  tab.click("Flag: Death")
+  tab.click("Hide: Suicide")
+  tab
+}
+
+test "deleting a typo leaves her warnings on, and a chip's × turns off just its own" {
+  set_time_limit(120s)
+  tab = flag_death_and_hide_suicide()
+  tab.type(field, "x")
+  for key in ["backspace", "backspace", "backspace", "delete"] { tab.press(key) }
+  expect tab.value(field) == ""
+  tab.reload()
+  expect tab.attribute("Flag: Death", "aria-pressed") == "true"
+  expect tab.attribute("Hide: Suicide", "aria-pressed") == "true"
+  tab.click("Remove: Suicide")
+  expect saved_reader(tab).warnings.keys() == [:death]
 }

@@ -76,3 +76,30 @@ test "deleting a typo leaves her warnings on, and a chip's × turns off just its
   tab.click("Remove: Suicide")
   expect saved_reader(tab).warnings.keys() == [:death]
 }
+
+const editing_keys: List<Text> = [
+  "backspace", "shift+backspace", "ctrl+backspace", "alt+backspace", "meta+backspace",
+  "delete", "shift+delete", "ctrl+delete", "ctrl+x", "ctrl+z", "ctrl+a",
+  "x", "space", ",", "enter", "escape", "home", "end", "up", "down", "right",
+]
+
+test "whatever is in the field, no key that's pressed there changes a warning that's on" {
+  set_time_limit(120s)
+  tab = flag_death_and_hide_suicide()
+  text = each("", "x", "suicide")
+  for key in editing_keys {
+    tab.type(field, text)
+    for _ in 0..3 { tab.press(key) }
+    warnings = saved_reader(tab).warnings
+    expect (key, warnings.get(:death), warnings.get(:suicide)) == (key, :flag, :hide)
+  }
+}
+
+test "the keyboard can still reach a chip's × and press it" {
+  set_time_limit(120s)
+  tab = flag_death_and_hide_suicide()
+  tab.press_in(field, "left")
+  expect tab.is_focused("Remove: Suicide")
+  tab.press(each("enter", "space", "backspace", "delete"))
+  expect saved_reader(tab).warnings.keys() == [:death]
+}

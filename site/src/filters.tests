@@ -60,3 +60,12 @@ test "the filters last through a reload, until they're cleared" {
   tab.click("Clear filters")
   expect matches(tab).size == 24 and tab.is_visible("Any")
 }
+
+test "Backspace in an empty filter removes its last theme" {
+  set_time_limit(120s)
+  tab = open_tab("/")
+  pick(tab, "Looking for", "Food")
+  pick(tab, "Looking for", "Comedy")
+  tab.press_in("Looking for", "backspace")
+  expect tab.is_visible("Remove: Food") and not tab.is_visible("Remove: Comedy")
+}

@@ -8,6 +8,7 @@ pub view ThemePicker(
   label: Str,
   placeholder: Str,
   chosen: [Theme],
+  backspace_removes: Bool = true,  // Whether Backspace in the empty field removes the last chip.
   on.add: Theme,
   on.remove: Theme,
 ) {
@@ -31,6 +32,9 @@ pub view ThemePicker(
       options={@offered.map(theme => offer_of(theme, chosen))}
       on.search={@typed = value}
       on.change={change(value)}
+      on.keydown={
+        if event.key == "Backspace" and not backspace_removes { event.stop_propagation() }
+      }
     />
   </div>
 }

@@ -42,6 +42,7 @@ view OtherWarnings() {
       label="Any theme can be a warning"
       placeholder="Love triangle, infidelity…"
       chosen={@chosen}
+      backspace_removes={false}
       on.add={library.add_warning(value)}
       on.remove={library.set_warning(value, none)}
     />

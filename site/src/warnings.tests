@@ -128,3 +128,33 @@ test "a tab that missed a new warning doesn't save over it" {
   tab.reload()
   expect tab.texts(css(".about .warned")) == ["Death, somewhere in the run"]
 }
+
+const only_so_far = "Avoided only as far as you know. Choose Hide to check whole runs."
+
+fn notes_under(tab: BrowserTab, theme: Theme) -> List<Text> {
+  tab.texts(css("[data-warning={theme.name}] small"))
+}
+
+test "a broader flag isn't said to cover a theme that she avoids" {
+  set_time_limit(120s)
+  tab = open_warned("/", [:death], :flag)
+  pick(tab, "Avoiding", "Animal death")
+  expect matches(tab).size == 24
+  tab.click("Warnings")
+  expect notes_under(tab, :animal_death) == [only_so_far]
+  expect notes_under(tab, :suicide) == ["Covered by Death"]
+  tab.click("Hide: Animal death")
+  tab.click("Find")
+  expect matches(tab).size == 20
+}
+
+test "a theme that she avoids through a broader one is covered once a warning hides it" {
+  set_time_limit(120s)
+  tab = open_warned("/", [:death], :flag)
+  tab.click("Avoid Violence")
+  tab.click("Warnings")
+  expect notes_under(tab, :murder) == [only_so_far, only_so_far]
+  tab.click("Hide: Death")
+  expect notes_under(tab, :murder) == ["Covered by Death", "Covered by Death"]
+  expect notes_under(tab, :gore) == [only_so_far]
+}

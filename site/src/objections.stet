@@ -78,3 +78,26 @@ pub proof fn nothing_unwanted_slips_through(
   claim if is_in_run and reader.warnings.get(theme) == :hide { not is_acceptable(glimpse, reader) }
   claim if is_in_run and reader.warnings.has(theme) { glimpse.warnings.has(theme) }
 }
+
+// The warning that she's told covers a theme which has none of its own.
+pub fn covering_warning(theme: Theme, reader: Reader) -> Theme? {
+  claim if result is some(broad) { reader.warnings.has(broad) and theme.implies(broad) }
+
+  // A warning is passed over only if it merely flags a theme that she avoids.
+  claim every broad, response in reader.warnings {
+    if result is none and theme.implies(broad) {
+      avoids(reader, theme) and response == :flag and not avoids(reader, broad)
+    }
+  }
+
+  reader.warnings.keys().first_where(broad => theme.implies(broad))
+}
+
+// If she's told that a theme she avoids is covered, no series that ever has it is acceptable.
+pub proof fn cover_is_no_false_comfort(catalog: [Series], i: Int, reader: Reader, theme: Theme) {
+  require 0 <= i < catalog.size
+  require avoids(reader, theme) and has_by(catalog[i], theme, catalog[i].listing.episodes)
+  claim if covering_warning(theme, reader) is not none {
+    not is_acceptable(reader.survey(catalog)[i], reader)
+  }
+}

@@ -1,6 +1,7 @@
 // The screen on which a reader opts into warnings, which are the only way to look past a bookmark.
 import ./app { Layout }
 import ./library
+import ./objections { covering_warning }
 import ./reader { Response }
 import ./theme_picker { ThemePicker }
 import ./themes { Theme }
@@ -70,9 +71,8 @@ view Warning(theme: Theme, ...div) {
 
 // A warning that's off has no count, since even that would say something about what's coming.
 fn effect_of(theme: Theme) -> Text {
-  warnings = library.reader.warnings
-  if not warnings.has(theme) {
-    broad = warnings.keys().first_where(other => theme.implies(other)) else return ""
+  if not library.reader.warnings.has(theme) {
+    broad = covering_warning(theme, library.reader) else return ""
     return "Covered by {broad.label}"
   }
 

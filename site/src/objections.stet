@@ -1,6 +1,6 @@
 // Whether a series is kept out of a reader's recommendations, and why.
 import ./reader { Reader }
-import ./series { Glimpse, Series, Tag, has_by }
+import ./series { Glimpse, Series, Tag, has_broader_by, has_by }
 import ./themes { Theme }
 
 pub type Objection =
@@ -33,14 +33,18 @@ pub fn objection_to(glimpse: Glimpse, reader: Reader) -> Objection? {
   }
 
   for warning in glimpse.warnings {
-    is_avoided = reader.avoided_over(warning) is not none
-    if is_avoided or reader.warnings.get(warning) == :hide { return :warned(warning) }
+    if hides(warning, reader) { return :warned(warning) }
   }
 
   if reader.opinion(glimpse.listing.id) == :dropped { return :dropped }
   if glimpse.is_finished() { return :finished }
   if glimpse.free_left() < reader.min_free { return :too_few_free }
   none
+}
+
+// Whether one of her warnings hides the series that set it off, and doesn't just flag them.
+fn hides(warning: Theme, reader: Reader) -> Bool {
+  reader.avoided_over(warning) is not none or reader.warnings.get(warning) == :hide
 }
 
 // Avoiding a theme avoids everything beneath it.
@@ -90,7 +94,9 @@ pub fn covering_warning(theme: Theme, reader: Reader) -> Theme? {
     }
   }
 
-  reader.warnings.keys().first_where(broad => theme.implies(broad))
+  is_avoided = reader.avoided_over(theme) is not none
+  broader = reader.warnings.keys().filter(broad => theme.implies(broad))
+  broader.first_where(broad => not is_avoided or hides(broad, reader))
 }
 
 // If she's told that a theme she avoids is covered, no series that ever has it is acceptable.
@@ -100,4 +106,11 @@ pub proof fn cover_is_no_false_comfort(catalog: [Series], i: Int, reader: Reader
   claim if covering_warning(theme, reader) is not none {
     not is_acceptable(reader.survey(catalog)[i], reader)
   }
+
+  broad = covering_warning(theme, reader) else return
+  prove has_by(catalog[i], broad, catalog[i].listing.episodes) by {
+    has_broader_by(catalog[i], theme, broad, catalog[i].listing.episodes)
+  }
+
+  nothing_unwanted_slips_through(catalog, i, reader, broad)
 }

@@ -57,3 +57,17 @@ test "a series that she has finished or dropped isn't recommended" {
   reader.shelf["fox"] = Bookmark { episode: 2, opinion: :dropped }
   expect verdict(reader) == :dropped
 }
+
+test "a theme that she avoids is covered by the first broader warning that hides" {
+  var reader = Reader {}
+  for broad in [Theme.death, Theme.crime, Theme.violence] { reader.add_warning(broad) }
+  expect covering_warning(:murder, reader) == :death
+  reader.take_stance(:murder, :avoid)
+  expect covering_warning(:murder, reader) is none
+  reader.set_warning(:violence, :hide)
+  expect covering_warning(:murder, reader) == :violence
+
+  // A flag hides too, if she avoids its theme.
+  reader.take_stance(:suspense, :avoid)
+  expect covering_warning(:murder, reader) == :crime
+}

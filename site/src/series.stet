@@ -120,6 +120,15 @@ pub spec fn has_by(story: Series, theme: Theme, episode: Int) -> Bool {
   any tag in story.tags { tag.from <= episode and tag.theme.implies(theme) }
 }
 
+pub proof fn has_broader_by(story: Series, theme: Theme, broad: Theme, episode: Int) {
+  require has_by(story, theme, episode) and theme.implies(broad)
+  claim has_by(story, broad, episode)
+
+  prove every tag in story.tags { not tag.theme.implies(theme) or tag.theme.implies(broad) } by {
+    themes.implies_is_transitive(tag.theme, theme, broad)
+  }
+}
+
 // The last episode that she may know about.
 pub fn Glimpse.horizon(self) -> Int { max(@progress, min(opening_episodes, @listing.episodes)) }
 

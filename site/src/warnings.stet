@@ -72,8 +72,9 @@ view Warning(theme: Theme, ...div) {
 // A warning that's off has no count, since even that would say something about what's coming.
 fn effect_of(theme: Theme) -> Text {
   if not library.reader.warnings.has(theme) {
-    broad = covering_warning(theme, library.reader) else return ""
-    return "Covered by {broad.label}"
+    if covering_warning(theme, library.reader) is some(broad) { return "Covered by {broad.label}" }
+    if library.reader.avoided_over(theme) is none { return "" }
+    return "Avoided only as far as you know. Choose Hide to check whole runs."
   }
 
   count = library.glimpses.count(glimpse => glimpse.warnings.has(theme))

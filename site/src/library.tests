@@ -1,7 +1,8 @@
 // A tab can miss another's save, as when it's frozen, and so draw controls that are out of date.
+// And a save can be damaged.
 import json
-import test_tabs { BrowserTab, open_tab, wait }
-import ./browsing { pick, saved_reader }
+import test_tabs { BrowserTab, css, open_blank_tab, open_tab, wait }
+import ./browsing { matches, pick, saved_reader }
 
 with test_tabs
 
@@ -122,4 +123,41 @@ test "whatever a tab missed, a control for a warning does what it was drawn to d
       expect saved_reader(tab) == with_warning(expected)
     }
   }
+}
+
+const partly_damaged = """
+  \{"shelf":\{"ten-ring":\{"episode":40,"opinion":"loved"},"encore":\{"episode":"x","opinion":"liked"}},
+  "stances":[["vampires","seek"]],"warnings":[["werewolves","flag"],["suicide","hide"]],"min_free":0}
+  """
+
+const partly_read =
+  "Part of what this browser had saved couldn't be read. Check your shelf and your warnings."
+
+fn open_with(saved_text: Str, address: Str) -> BrowserTab {
+  tab = open_blank_tab()
+  tab.store(:local, "reader", saved_text)
+  tab.visit(address)
+  tab
+}
+
+fn notices(tab: BrowserTab) -> List<Text> { tab.texts(css("main > .alert")) }
+
+test "a damaged save loses only its bad entries, and she's told until her next change" {
+  set_time_limit(120s)
+  tab = open_with(partly_damaged, "/")
+  expect matches(tab).size == 22 and notices(tab) == [partly_read]
+  tab.click("2 left out, and why")
+  expect tab.texts(css("#left-out dt")) == ["Last Train on Line 2", "The Glass Heiress"]
+  tab.visit("/shelf")
+  expect tab.texts(css("article h2")) == ["Ten Ring"] and notices(tab) == [partly_read]
+  expect tab.texts(css("article [aria-pressed=true]")) == ["Love it"]
+  expect tab.stored(:local, "reader") == partly_damaged
+
+  tab.click("I finished episode 41")
+  expect notices(tab).is_empty()
+  tab.reload()
+  expect notices(tab).is_empty() and tab.is_visible("I finished episode 42")
+  expect tab.stored(:local, "reader.unread") == partly_damaged
+  tab.click("Warnings")
+  expect tab.attribute("Hide: Suicide", "aria-pressed") == "true"
 }

@@ -6,10 +6,11 @@
 import storage
 import ./catalog
 import ./reader { Bookmark, Opinion, Reader, Response, Stance }
+import ./salvage { salvage }
 import ./series { Episode, Progress }
 import ./themes { Theme }
 
-live saved = storage.slot("reader", Reader {})
+live saved = storage.slot("reader", Reader {}, from_text: salvage)
 
 pub live reader = @saved.value
 pub live is_unreadable = @saved.is_unreadable

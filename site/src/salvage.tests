@@ -1,0 +1,57 @@
+const junk: List<Text> = ["null", "7", `"death"`, "[]", `{}`, `[["death"]]`]
+
+const bad_bookmarks: List<Text> = junk + [
+  `{"episode":"x"}`, `{"episode":0}`, `{"episode":1.5}`, `{"episode":99999999999999999999}`,
+  `{"episode":4,"opinion":"adored"}`, `{"episode":4,"episode":5}`,
+]
+
+const bad_pairs: List<Text> = junk + [
+  `["vampires","seek"]`,
+  `["werewolves","hide"]`,
+  `["death","blur"]`,
+  `["death"]`,
+  `[1,2]`,
+  `["death",null]`,
+]
+
+// Which bad entry goes into a list, and where.
+data Damage { kind: u8, place: u8 }
+
+fn damaged(take entries: List<Text>, damages: [Damage], bad: [Text]) -> Text {
+  for damage in damages {
+    entries.insert(Int(damage.place) % (entries.size + 1), bad[Int(damage.kind) % bad.size])
+  }
+
+  entries.join(",")
+}
+
+test "bad entries, of any kind and in any place, take no good one with them" (
+  reader: Reader,
+  in_shelf: List<Damage>,
+  in_stances: List<Damage>,
+  in_warnings: List<Damage>,
+) {
+  whole = json.parse(json.encode(reader))
+  bookmarks = whole.at("shelf").entries().map(it => "{json.quote(it.name)}:{it.value.json()}")
+  shelf = damaged(bookmarks, in_shelf, bad_bookmarks.map(bad => "\"encore\":{bad}"))
+  stances = damaged(whole.at("stances").items().map(it => it.json()), in_stances, bad_pairs)
+  warnings = damaged(whole.at("warnings").items().map(it => it.json()), in_warnings, bad_pairs)
+  lists = "\"shelf\":\{{shelf}},\"stances\":[{stances}],\"warnings\":[{warnings}]"
+  kept = salvage("\{{lists},\"min_free\":{reader.min_free}}")
+
+  // Comparing the texts compares the order of her warnings too.
+  expect kept.map(it => json.encode(it)) == json.encode(reader)
+}
+
+test "a part that can't be read at all takes no other part with it" (reader: Reader) {
+  (part, expected) = each(
+    ("shelf", Reader { ..reader, shelf: Map() }),
+    ("stances", Reader { ..reader, stances: Map() }),
+    ("warnings", Reader { ..reader, warnings: Map() }),
+    ("min_free", Reader { ..reader, min_free: 0 }),
+  )
+  if expected == Reader {} { return }
+  for bad in [`"x"`, "-1", "2.5", "null", "true", `[[]]`, `{"a":1}`] {
+    expect salvage(json.merged(json.encode(reader), "\{\"{part}\":{bad}}")) == expected
+  }
+}

@@ -56,6 +56,10 @@ pub view Layout(children: view()) {
         <p class="alert warning" role="alert">
           "What this browser had saved couldn't be read, so your shelf is empty and your warnings are off."
         </p>
+      } else if library.is_damaged {
+        <p class="alert warning" role="alert">
+          "Part of what this browser had saved couldn't be read. Check your shelf and your warnings."
+        </p>
       }
       children()
     </main>

@@ -3,6 +3,7 @@
 //
 // A change is made to the newest saved Reader, which this tab may not have drawn yet. So each says
 // what she asked for, and none is a toggle.
+import json
 import storage
 import ./catalog
 import ./reader { Bookmark, Opinion, Reader, Response, Stance }
@@ -10,18 +11,35 @@ import ./salvage { salvage }
 import ./series { Episode, Progress }
 import ./themes { Theme }
 
-live saved = storage.slot("reader", Reader {}, from_text: salvage)
+const key = "reader"
+
+live saved = storage.slot(key, Reader {}, from_text: salvage)
+
+// The same text, read whole or not at all. It's never written, and only tells of damage.
+live intact = storage.slot(key, Reader {})
 
 pub live reader = @saved.value
 pub live is_unreadable = @saved.is_unreadable
+pub live is_damaged = @intact.is_unreadable
 pub live glimpses = @reader.survey(catalog.all())
 
 type TooFar {}
 
+// The slot keeps a text of which it could read nothing, so this keeps one that's partly damaged.
+fn change<R: Owned, E>(make_change: pure fn(edit Reader) -> R fails E) -> R fails E {
+  replaced = Storage.get(:local, key)
+  answer = @saved.change(make_change)
+  if replaced is some(text) and json.try_decode<Reader>(text) is none {
+    _ = Storage.set(:local, "{key}.unread", text)
+  }
+
+  answer
+}
+
 // These two return false for a leap that she has to be asked about.
 pub fn step_to(id: Str, progress: Progress) -> Bool {
   // Only a change that fails isn't saved.
-  @saved.change(it => {
+  change(it => {
     if not it.step_to(id, progress) { fail TooFar {} }
   }) catch _ {
     return false
@@ -31,7 +49,7 @@ pub fn step_to(id: Str, progress: Progress) -> Bool {
 }
 
 pub fn finish_episode(id: Str, episode: Episode) -> Bool {
-  @saved.change(it => {
+  change(it => {
     if not it.finish_episode(id, episode) { fail TooFar {} }
   }) catch _ {
     return false
@@ -40,31 +58,25 @@ pub fn finish_episode(id: Str, episode: Episode) -> Bool {
   true
 }
 
-pub fn leap_to(id: Str, progress: Progress) { @saved.change(it => it.read_to(id, progress)) }
+pub fn leap_to(id: Str, progress: Progress) { change(it => it.read_to(id, progress)) }
 
 // Returns the bookmark that she had, for Undo.
-pub fn take_off_shelf(id: Str) -> Bookmark? { @saved.change(it => it.take_off_shelf(id)) }
+pub fn take_off_shelf(id: Str) -> Bookmark? { change(it => it.take_off_shelf(id)) }
 
-pub fn put_on_shelf(id: Str, bookmark: Bookmark) {
-  @saved.change(it => it.put_on_shelf(id, bookmark))
-}
+pub fn put_on_shelf(id: Str, bookmark: Bookmark) { change(it => it.put_on_shelf(id, bookmark)) }
 
-pub fn set_opinion(id: Str, opinion: Opinion) { @saved.change(it => it.set_opinion(id, opinion)) }
+pub fn set_opinion(id: Str, opinion: Opinion) { change(it => it.set_opinion(id, opinion)) }
 
-pub fn take_stance(theme: Theme, stance: Stance) {
-  @saved.change(it => it.take_stance(theme, stance))
-}
+pub fn take_stance(theme: Theme, stance: Stance) { change(it => it.take_stance(theme, stance)) }
 
-pub fn drop_stance(theme: Theme, stance: Stance) {
-  @saved.change(it => it.drop_stance(theme, stance))
-}
+pub fn drop_stance(theme: Theme, stance: Stance) { change(it => it.drop_stance(theme, stance)) }
 
-pub fn add_warning(theme: Theme) { @saved.change(it => it.add_warning(theme)) }
+pub fn add_warning(theme: Theme) { change(it => it.add_warning(theme)) }
 
 pub fn set_warning(theme: Theme, response: Response?) {
-  @saved.change(it => it.set_warning(theme, response))
+  change(it => it.set_warning(theme, response))
 }
 
-pub fn set_min_free(count: Size) { @saved.change(it => it.min_free = count) }
+pub fn set_min_free(count: Size) { change(it => it.min_free = count) }
 
-pub fn clear_filters() { @saved.change(it => it.clear_filters()) }
+pub fn clear_filters() { change(it => it.clear_filters()) }

@@ -147,7 +147,7 @@ test "a damaged save loses only its bad entries, and she's told until her next c
   tab = open_with(partly_damaged, "/")
   expect matches(tab).size == 22 and notices(tab) == [partly_read]
   tab.click("2 left out, and why")
-  expect tab.texts(css("#left-out dt")) == ["Last Train on Line 2", "The Glass Heiress"]
+  expect tab.texts(css("#left-out dt")) == ["The Glass Heiress", "Last Train on Line 2"]
   tab.visit("/shelf")
   expect tab.texts(css("article h2")) == ["Ten Ring"] and notices(tab) == [partly_read]
   expect tab.texts(css("article [aria-pressed=true]")) == ["Love it"]
@@ -160,4 +160,58 @@ test "a damaged save loses only its bad entries, and she's told until her next c
   expect tab.stored(:local, "reader.unread") == partly_damaged
   tab.click("Warnings")
   expect tab.attribute("Hide: Suicide", "aria-pressed") == "true"
+}
+
+test "a tab that missed a damaged save keeps what can be read of it" {
+  tab = open_tab("/series/ten-ring")
+  tab.click("I finished episode 1")
+  wait(1s)
+  tab.store(:local, "reader", partly_damaged, is_heard: each(false, true))
+  tab.click("Dropped it")
+  kept = saved_reader(tab)
+  expect kept.progress("ten-ring") == 40 and kept.opinion("ten-ring") == :dropped
+  expect kept.warnings.get(:suicide) == :hide
+  expect tab.stored(:local, "reader.unread") == partly_damaged
+}
+
+test "a change in one tab ends the notice in another, and neither loses what was kept" {
+  first = open_with(partly_damaged, "/shelf")
+  second = open_tab("/warnings")
+  expect notices(second) == [partly_read]
+  first.click("I finished episode 41")
+  expect notices(second).is_empty()
+  second.click("Flag: Gore")
+  expect saved_reader(first).warnings.keys() == [:suicide, :gore]
+  expect first.is_visible("I finished episode 42")
+}
+
+test "a leap that she declines leaves a damaged save and its notice alone" {
+  tab = open_with(partly_damaged, "/series/ten-ring")
+  tab.type("Last episode read", "100")
+  tab.click("Save")
+  tab.click("Cancel")
+  expect notices(tab) == [partly_read] and tab.stored(:local, "reader") == partly_damaged
+}
+
+test "with no room to save, a change still builds on what was kept" {
+  tab = open_with(partly_damaged, "/warnings")
+  tab.set_storage_full(true)
+  tab.click("Flag: Gore")
+  tab.click("Flag: War")
+  expect tab.texts(css(".on[aria-pressed=true]")) == ["Flag", "Flag", "Hide"]
+  expect tab.stored(:local, "reader") == partly_damaged
+  tab.set_storage_full(false)
+  tab.click("Flag: Abuse")
+  expect saved_reader(tab).warnings.keys() == [:suicide, :gore, :war, :abuse]
+  expect tab.stored(:local, "reader.unread") == partly_damaged
+}
+
+test "if nothing in a save can be read, she's told that it's all gone, and the text is kept" {
+  text = each("nonsense", "[]", `{"shelf":7,"warnings":[["werewolves","flag"]],"min_free":"x"}`)
+  tab = open_with(text, "/warnings")
+  expect notices(tab) == [
+    "What this browser had saved couldn't be read, so your shelf is empty and your warnings are off.",
+  ]
+  tab.click("Flag: Gore")
+  expect notices(tab).is_empty() and tab.stored(:local, "reader.unread") == text
 }

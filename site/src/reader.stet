@@ -27,6 +27,7 @@ pub data Reader {
   min_free: Size = 0,
 }
 
+pub Bookmark is Json
 pub Reader is Json
 
 pub fn Reader.progress(self, id: Str) -> Progress { @shelf.get(id)?.episode else 0 }

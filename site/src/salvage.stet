@@ -1,6 +1,41 @@
-// Reads as much as it can of a damaged save.
+// Reads as much as it can of a save, which may be damaged.
 import json
-import ./reader { Reader }
+import ./reader { Bookmark, Reader, Response, Stance }
+import ./themes { Theme }
 
 // Returns none if nothing can be read.
-pub fn salvage(text: Str) -> Reader? { json.try_decode<Reader>(text) }
+pub fn salvage(text: Str) -> Reader? {
+  if json.try_decode<Reader>(text) is some(whole) { return whole }
+
+  options = json.Options { allow_duplicates: true, keep_deeper_raw: true }
+  save = json.parse_with(text, options) catch _ { return none }
+  var kept = Reader {}, has_min_free = false
+  for part in try save.root().as_object() {
+    match part.name {
+      "shelf" => for entry in part.value.as_object() else json.no_members {
+        kept.shelf[entry.name] = entry.value.decode<Bookmark>() catch _ { continue }
+      }
+      "stances" => for (theme, name) in pairs_in(part.value) {
+        kept.stances[theme] = Stance.from_name(name) else continue
+      }
+      "warnings" => for (theme, name) in pairs_in(part.value) {
+        kept.warnings[theme] = Response.from_name(name) else continue
+      }
+      "min_free" => {
+        kept.min_free = part.value.decode<Size>() catch _ { continue }
+        has_min_free = true
+      }
+      else => {}
+    }
+  }
+
+  if has_min_free or kept != Reader {} { kept } else { none }
+}
+
+// The entries of a list that begin with a theme and a word, such as ["suicide","hide"].
+fn pairs_in(list: json.Node) -> List<(Theme, Text)> {
+  entries = list.as_list() else return []
+  entries.filter_map(entry => {
+    (try Theme.from_name(try entry.item(0).as_text()), copy try entry.item(1).as_text())
+  })
+}

@@ -55,3 +55,15 @@ test "a part that can't be read at all takes no other part with it" (reader: Rea
     expect salvage(json.merged(json.encode(reader), "\{\"{part}\":{bad}}")) == expected
   }
 }
+
+test "an entry that's repeated, or nested very deeply, takes no warning with it" {
+  deep = "[".repeat(20_000) + "]".repeat(20_000)
+  other = each(`["suicide","hide"]`, deep)
+  kept = salvage("\{\"warnings\":[{other},[\"suicide\",\"hide\"]]}")
+  expect kept.map(it => it.warnings.keys()) == [:suicide]
+}
+
+expect salvage(`{}`) == Reader {}
+
+expect salvage(`{"warnings":[["war","hide"]],"warnings":[]}`).map(it => it.warnings.keys())
+  == [:war]

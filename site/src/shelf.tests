@@ -1,5 +1,5 @@
 import test_tabs { BrowserTab, css, in_row, open_tab }
-import ./browsing { accept_samples, on_card }
+import ./browsing { accept_samples, on_card, read_to }
 import ./catalog
 
 with test_tabs
@@ -77,4 +77,39 @@ test "Undo doesn't overwrite a bookmark that she has made since, in another tab"
   open_tab("/series/tower-delivery").click("I finished episode 1")
   tab.click("Undo")
   expect on_card(tab, "tower-delivery", ".place") == ["Read 1 of 132 · 44 free left"]
+}
+
+// Removes The King's Taster, which she loves, and takes the samples before she presses Undo.
+fn undo_over_samples(episode: Int) -> BrowserTab {
+  tab = open_tab("/shelf")
+  read_to(tab, "royal-taster", episode)
+  tab.click("Love it")
+  tab.click("My shelf")
+  tab.click("Remove The King's Taster")
+  accept_samples(tab)
+  tab.click("Undo")
+  tab
+}
+
+const further_kept = "The King's Taster has a further bookmark now, so that one was kept."
+
+test "Undo puts her bookmark and opinion back over a sample that's no further" {
+  set_time_limit(120s)
+  episode = each(60, 13)
+  tab = undo_over_samples(episode)
+  expect tab.texts(css(".place")) == [
+    "Read 8 of 86 · 12 free left",
+    "Read {episode} of 94 · 0 free left",
+    "Read 13 of 132 · 32 free left",
+  ]
+  expect on_card(tab, "royal-taster", "[aria-pressed=true]") == ["Love it"]
+  expect not tab.is_visible(further_kept)
+}
+
+test "Undo keeps a further bookmark, and says so" {
+  set_time_limit(120s)
+  tab = undo_over_samples(5)
+  expect on_card(tab, "royal-taster", ".place") == ["Read 13 of 94 · 0 free left"]
+  expect on_card(tab, "royal-taster", "[aria-pressed=true]") == ["Like it"]
+  expect tab.is_visible(further_kept)
 }

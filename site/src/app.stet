@@ -17,16 +17,17 @@ claim before library.leap_to(_, episode) {
 }
 
 // A series is put on her shelf only if she agrees, or to undo its removal, where it was.
-claim before library.put_on_shelf(id, place) {
-  dialog.confirm returned true
-    or any library.take_off_shelf(removed) returned had { removed == id and had == place }
+claim before library.put_on_shelf(_, _) { dialog.confirm returned true }
+
+claim before library.put_back(id, place) {
+  any library.take_off_shelf(removed) returned had { removed == id and had == place }
 }
 
 // Nothing else changes what's saved. A function that's added here has to say, in reader.stet, what
 // it does to her bookmarks and warnings.
 claim never uses Storage.set except [
   library.step_to, library.finish_episode, library.leap_to,
-  library.take_off_shelf, library.put_on_shelf, library.set_opinion,
+  library.take_off_shelf, library.put_on_shelf, library.put_back, library.set_opinion,
   library.take_stance, library.drop_stance, library.set_min_free, library.clear_filters,
   library.add_warning, library.set_warning,
 ]

@@ -65,6 +65,9 @@ pub fn take_off_shelf(id: Str) -> Bookmark? { change(it => it.take_off_shelf(id)
 
 pub fn put_on_shelf(id: Str, bookmark: Bookmark) { change(it => it.put_on_shelf(id, bookmark)) }
 
+// Returns false if a further bookmark was kept.
+pub fn put_back(id: Str, removed: Bookmark) -> Bool { change(it => it.put_back(id, removed)) }
+
 pub fn set_opinion(id: Str, opinion: Opinion) { change(it => it.set_opinion(id, opinion)) }
 
 pub fn take_stance(theme: Theme, stance: Stance) { change(it => it.take_stance(theme, stance)) }

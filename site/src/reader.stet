@@ -94,6 +94,20 @@ pub fn Reader.put_on_shelf(edit self, id: Str, bookmark: Bookmark) {
   if not @shelf.has(id) { @shelf[id] = bookmark }
 }
 
+// Undoes a removal. Returns false if the series now has a further bookmark, which stays.
+pub fn Reader.put_back(edit self, id: Str, removed: Bookmark) -> Bool {
+  claim result == ((old self).progress(id) <= removed.episode)
+  claim if result { @shelf.get(id) == removed } else { identical(self, old self) }
+  claim identical(self, Reader { ..old self, shelf: @shelf })
+  claim every other: Text { other == id or @shelf.get(other) == (old @shelf).get(other) }
+
+  // She loses neither the place that she had nor the one that she has.
+  claim @progress(id) >= removed.episode and @progress(id) >= (old self).progress(id)
+
+  @put_on_shelf(id, removed)
+  true
+}
+
 pub fn Reader.set_opinion(edit self, id: Str, opinion: Opinion) {
   claim if (old @shelf).has(id) { @opinion(id) == opinion }
   claim identical(self, Reader { ..old self, shelf: @shelf })

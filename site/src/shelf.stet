@@ -72,7 +72,7 @@ action remove(id: Text, title: Text) {
 
   removed = library.take_off_shelf(id) else return
   if await toasts.show_with_button("{title} is off your shelf.", "Undo") {
-    library.put_on_shelf(id, removed)
+    _ = library.put_back(id, removed)
   }
 }
 

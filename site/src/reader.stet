@@ -104,7 +104,8 @@ pub fn Reader.put_back(edit self, id: Str, removed: Bookmark) -> Bool {
   // She loses neither the place that she had nor the one that she has.
   claim @progress(id) >= removed.episode and @progress(id) >= (old self).progress(id)
 
-  @put_on_shelf(id, removed)
+  if @progress(id) > removed.episode { return false }
+  @shelf[id] = removed
   true
 }
 

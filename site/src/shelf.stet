@@ -71,8 +71,9 @@ action remove(id: Text, title: Text) {
   overlap if running
 
   removed = library.take_off_shelf(id) else return
-  if await toasts.show_with_button("{title} is off your shelf.", "Undo") {
-    _ = library.put_back(id, removed)
+  is_undone = await toasts.show_with_button("{title} is off your shelf.", "Undo")
+  if is_undone and not library.put_back(id, removed) {
+    toasts.show("{title} has a further bookmark now, so that one was kept.")
   }
 }
 

@@ -71,12 +71,14 @@ test "Undo puts back a removed series' place and her opinion of it" {
   expect on_card(tab, "midnight-pojangmacha", "[aria-pressed=true]") == ["Love it"]
 }
 
-test "Undo doesn't overwrite a bookmark that she has made since, in another tab" {
+test "Undo overwrites a bookmark that she has made since in another tab, unless it's further" {
+  (since, place) = each((1, "Read 13 of 132 · 32 free left"), (14, "Read 14 of 132 · 31 free left"))
   tab = sample_shelf()
   tab.click("Remove Tower Delivery")
-  open_tab("/series/tower-delivery").click("I finished episode 1")
+  read_to(open_tab("/shelf"), "tower-delivery", since)
   tab.click("Undo")
-  expect on_card(tab, "tower-delivery", ".place") == ["Read 1 of 132 · 44 free left"]
+  expect on_card(tab, "tower-delivery", ".place") == [place]
+  expect tab.screen().contains("has a further bookmark") == (since == 14)
 }
 
 // Removes The King's Taster, which she loves, and takes the samples before she presses Undo.

@@ -1,4 +1,4 @@
-import test_tabs { open_tab }
+import test_tabs { BrowserTab, open_tab }
 import ./browsing { matches, on_card }
 
 with test_tabs
@@ -23,4 +23,26 @@ test "the order can be changed, and lasts through a reload" {
   tab.type("Order", "Most free episodes")
   tab.reload()
   expect matches(tab)[..3] == ["My Landlord Is a Cat", "Tower Delivery", "Rank F Janitor"]
+}
+
+fn search_for(tab: BrowserTab, text: Str) -> List<Text> {
+  tab.type("Search", text)
+  matches(tab)
+}
+
+test "a theme's name finds that theme, and not words in a blurb" {
+  set_time_limit(120s)
+  tab = open_tab("/")
+  expect search_for(tab, "second life") == ["The Villainess Files an Audit", "Plum Blossom Blade"]
+  expect search_for(tab, "School") == ["Ten Ring", "Shaman by Correspondence", "Rooftop Radio"]
+  expect search_for(tab, "secondhand") == ["Letters from Gangneung"]
+}
+
+test "a search can have commas, or be a Korean title" {
+  set_time_limit(120s)
+  tab = open_tab("/")
+  expect search_for(tab, "심야") == ["Midnight Pojangmacha"]
+  expect search_for(tab, "ghosts, food") == ["Midnight Pojangmacha"]
+  expect search_for(tab, "편지") == ["Dear Unit 7", "Letters from Gangneung"]
+  expect search_for(tab, "Encore, Again") == ["Encore, Again"]
 }

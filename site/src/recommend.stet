@@ -1,6 +1,7 @@
 // Sorts the catalog into what suits a reader, what nearly does and what doesn't. It works from
 // glimpses alone, and so can't be swayed by anything that she isn't allowed to know.
 import text_search
+import ./cover_art { art_for }
 import ./objections { Objection, is_acceptable, objection_to }
 import ./reader { Reader }
 import ./series { Glimpse, Series, differ_only_later, later_tags_change_nothing }
@@ -60,13 +61,22 @@ fn Pick.rank(self, order: Order) -> (Int, Text) {
   }
 }
 
-// Each word has to be in the listing, or in a theme that she knows the series to have.
+// Each word has to be in the listing, on the cover, or in a theme that she knows the series to
+// have. But a theme's name isn't looked for in a blurb, where a chance match would look like a
+// twist.
 fn is_found_by(glimpse: Glimpse, search: Str) -> Bool {
   if search.is_blank() { return true }
   listing = glimpse.listing
+  phrase = search.replace(",", " ").split(' ').filter(word => not word.is_empty()).join(" ")
+  if Theme.all.first_where(theme => text_search.equals_no_case(theme.label, phrase))
+      is some(named) {
+    return glimpse.has(named) or text_search.contains(listing.title, phrase)
+  }
+
+  korean_title = art_for(listing.id)?.korean_title else ""
   labels = Theme.all.filter(theme => glimpse.has(theme)).map(theme => theme.label).join(" ")
-  text = "{listing.title} {listing.creator} {listing.blurb} {labels}"
-  search.split(' ').all(word => text_search.contains(text, word))
+  text = "{listing.title} {korean_title} {listing.creator} {listing.blurb} {labels}"
+  phrase.split(' ').all(word => text_search.contains(text, word))
 }
 
 pub data Results { matches: List<Pick>, near_misses: List<Pick>, left_out: List<Pick> }

@@ -1,4 +1,5 @@
 import test_tabs { css, open_tab }
+import ./browsing { on_card, read_to }
 
 with test_tabs
 
@@ -32,4 +33,34 @@ test "an episode that's typed but not saved doesn't follow her to the next serie
   tab.type("Last episode read", "15")
   tab.click("Dokkaebi Realty")
   expect tab.value("Last episode read") == "0"
+}
+
+test "a similar series says what it shares with the open one, and not with her shelf" {
+  set_time_limit(120s)
+  tab = open_tab("/shelf")
+  read_to(tab, "midnight-pojangmacha", 8)
+  tab.click("Love it")
+  tab.visit("/series/royal-taster")
+  expect tab.texts(css("#similar h3"))
+    == ["The Dead of Hanyang", "Letters from Gangneung", "Rooftop Radio"]
+  expect tab.texts(css("#similar .alike")) == [
+    "Shares Suspense and Joseon with The King's Taster",
+    "Shares Mystery and Everyday life with The King's Taster",
+    "Shares Mystery and Everyday life with The King's Taster",
+  ]
+  expect tab.texts(css(".about .alike"))
+    == ["Shares Food with Midnight Pojangmacha, which you love"]
+  tab.click("Find")
+  expect on_card(tab, "winter-letters", ".alike")
+    == ["Shares Workplace with Midnight Pojangmacha, which you love"]
+}
+
+test "it says so whatever she thinks of the open one, and says if she loves it" {
+  tab = open_tab("/series/royal-taster")
+  tab.click("I finished episode 1")
+  for (opinion, aside) in [("Dropped it", ""), ("Like it", ""), ("Love it", ", which you love")] {
+    tab.click(opinion)
+    expect on_card(tab, "hanyang-dead", ".alike")
+      == ["Shares Suspense and Joseon with The King's Taster{aside}"]
+  }
 }

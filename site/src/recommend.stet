@@ -121,6 +121,16 @@ pub fn similar_to(glimpse: Glimpse, all: [Glimpse], reader: Reader) -> List<Pick
   claim every pick in result { is_acceptable(pick.glimpse, reader) }
   claim every pick in result { all.has(pick.glimpse) }
 
+  // Each has one likeness, which is to this series, and is something that she knows both to have.
+  claim every pick in result { pick.likenesses.size == 1 }
+  claim every pick in result {
+    every likeness in pick.likenesses {
+      likeness.title == glimpse.listing.title
+        and not likeness.shared.is_empty()
+        and every theme in likeness.shared { glimpse.has(theme) and pick.glimpse.has(theme) }
+    }
+  }
+
   others = all.filter(other => other.listing.id != glimpse.listing.id)
   alike = others.filter(other => not taste.shared_themes(glimpse, other).is_empty())
   picks = alike.map(other => assess(other, all, reader)).filter(pick => pick.objection is none)

@@ -132,9 +132,12 @@ pub fn similar_to(glimpse: Glimpse, all: [Glimpse], reader: Reader) -> List<Pick
   }
 
   others = all.filter(other => other.listing.id != glimpse.listing.id)
-  alike = others.filter(other => not taste.shared_themes(glimpse, other).is_empty())
-  picks = alike.map(other => assess(other, all, reader)).filter(pick => pick.objection is none)
-  picks.sorted_by(pick => -taste.shared_themes(glimpse, pick.glimpse).size)
+  picks = others.map(other => {
+    Pick { ..assess(other, all, reader), likenesses: [taste.likeness_to(glimpse, other, reader)] }
+  })
+
+  alike = picks.filter(pick => pick.objection is none and not pick.likenesses[0].shared.is_empty())
+  alike.sorted_by(pick => -pick.likenesses[0].shared.size)
 }
 
 // The page's promise, from end to end. Rewrite what lies ahead of her in every series, and she gets

@@ -46,3 +46,9 @@ test "a search can have commas, or be a Korean title" {
   expect search_for(tab, "편지") == ["Dear Unit 7", "Letters from Gangneung"]
   expect search_for(tab, "Encore, Again") == ["Encore, Again"]
 }
+
+test "Midnight Pojangmacha's blurb keeps to its premise" {
+  expect on_card(open_tab("/"), "midnight-pojangmacha", ".blurb") == [
+    "A tent bar under Mapo Bridge serves the newly dead one last dish. The new part-timer starts tonight.",
+  ]
+}

@@ -1,6 +1,6 @@
 // The made-up catalog. Reading this file will spoil every series in it.
 //
-// A blurb is shown to everyone, so it keeps to the opening episodes.
+// A blurb is shown to everyone, so it keeps to the opening episodes, and may not foreshadow.
 import ./series { Episode, Listing, Series, Tag }
 import ./themes { Theme }
 
@@ -17,7 +17,7 @@ const everything: List<Series> = [
       id: "midnight-pojangmacha",
       title: "Midnight Pojangmacha",
       creator: "Han Seo-yun",
-      blurb: "A tent bar under Mapo Bridge serves the newly dead one last dish. The new part-timer is, as far as she knows, alive.",
+      blurb: "A tent bar under Mapo Bridge serves the newly dead one last dish. The new part-timer starts tonight.",
       episodes: 86,
       free_episodes: 20,
     },

@@ -190,7 +190,9 @@ async function tour(tab, site, reader) {
   await look("the leap declined", "body:not(:has(dialog[open]))");
 
   for (const order of ["most_free", "shortest", "title"]) await visit(`/?order=${order}`);
-  for (const word of ["betrayal", "death", "romance"]) await visit(`/?search=${word}`);
+  for (const words of ["betrayal", "death", "romance", "ghosts, mystery"]) {
+    await visit(`/?${new URLSearchParams({ search: words })}`);
+  }
   await visit("/series/nothing");
   await visit("/shelf");
   if (reader === newcomer) {
@@ -200,6 +202,10 @@ async function tour(tab, site, reader) {
     await tab.run(clickAll, "article:first-of-type [aria-label^=Remove]");
     await look("/shelf with Undo offered", "[data-kind] button");
   }
+
+  const damaged = { ...reader, warnings: { werewolves: "flag", ...reader.warnings } };
+  screens.set("/shelf from a damaged save", await openShelf(tab, site, damaged));
+  assert(screens.get("/shelf from a damaged save").includes("Part of what"), "She wasn't told.");
   return screens;
 }
 

@@ -25,7 +25,7 @@ pub live glimpses = @reader.survey(catalog.all())
 
 type TooFar {}
 
-// The slot keeps a text of which it could read nothing, so this keeps one that's partly damaged.
+// A damaged text is kept when it's replaced. The slot does that only if it could read none of it.
 fn change<R: Owned, E>(make_change: pure fn(edit Reader) -> R fails E) -> R fails E {
   replaced = Storage.get(:local, key)
   answer = @saved.change(make_change)

@@ -87,7 +87,7 @@ pub proof fn nothing_unwanted_slips_through(
 pub fn covering_warning(theme: Theme, reader: Reader) -> Theme? {
   claim if result is some(broad) { reader.warnings.has(broad) and theme.implies(broad) }
 
-  // A warning is passed over only if it merely flags a theme that she avoids.
+  // There's none only if each broader warning merely flags a theme that she avoids.
   claim every broad, response in reader.warnings {
     if result is none and theme.implies(broad) {
       avoids(reader, theme) and response == :flag and not avoids(reader, broad)

@@ -85,7 +85,7 @@ pub fn Reader.take_off_shelf(edit self, id: Str) -> Bookmark? {
   removed
 }
 
-// Leaves alone a bookmark that's there already, which is newer.
+// A sample never replaces a bookmark of her own.
 pub fn Reader.put_on_shelf(edit self, id: Str, bookmark: Bookmark) {
   claim @shelf.get(id) == ((old @shelf).get(id) else bookmark)
   claim identical(self, Reader { ..old self, shelf: @shelf })

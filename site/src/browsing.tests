@@ -31,7 +31,7 @@ pub fn timeline(tab: BrowserTab) -> List<Text> { tab.texts(css(".timeline b")) }
 // Starts from an empty shelf.
 pub fn accept_samples(tab: BrowserTab) {
   tab.click("Pretend I've begun three")
-  tab.click("Unseal them")
+  tab.click("Add them")
 }
 
 pub fn saved_reader(tab: BrowserTab) -> Reader {

@@ -6,9 +6,12 @@ import ./themes { Theme }
 
 // Gives "Food", "Food and Pets" or "Food, Pets and Music".
 pub fn listed(themes: [Theme], conjunction: Str = "and") -> Text {
-  var labels: List<Text> = themes.map(theme => theme.label)
-  last = labels.pop() else return ""
-  if labels.is_empty() { last } else { "{labels.join(", ")} {conjunction} {last}" }
+  joined(themes.map(theme => theme.label), conjunction: conjunction)
+}
+
+pub fn joined(take items: List<Text>, conjunction: Str = "and") -> Text {
+  last = items.pop() else return ""
+  if items.is_empty() { last } else { "{items.join(", ")} {conjunction} {last}" }
 }
 
 fn through(theme: Theme, tag: Tag) -> Text {

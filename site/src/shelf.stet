@@ -5,6 +5,7 @@ import widgets/toasts
 import ./app { Layout }
 import ./bookmark { NextEpisode, Opinions }
 import ./cover { Cover }
+import ./explain
 import ./library
 import ./reader { Bookmark }
 import ./reasons { Flags }
@@ -59,9 +60,9 @@ action add_samples() {
 
   places = samples.map(((id, bookmark)) => "episode {bookmark.episode} of {title_of(id)}")
   is_sure = await dialog.confirm(
-    "Unseal the start of three series?",
-    detail: "This moves your real bookmarks to {places.join(", and ")}.",
-    accept: "Unseal them",
+    "Add three sample bookmarks?",
+    detail: "This moves your real bookmarks to {explain.joined(places)}.",
+    accept: "Add them",
   )
   if not is_sure { return }
   for (id, bookmark) in samples { library.put_on_shelf(id, bookmark) }

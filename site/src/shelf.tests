@@ -10,13 +10,14 @@ fn sample_shelf() -> BrowserTab {
   tab
 }
 
-test "the samples are named before they're unsealed, and declining saves nothing" {
+test "the samples are named before they're added, and declining saves nothing" {
   set_time_limit(120s)
   tab = open_tab("/shelf")
   tab.double_click("Pretend I've begun three")
-  for place in ["8 of Midnight Pojangmacha", "13 of The King's Taster", "13 of Tower Delivery"] {
-    expect tab.has_text(css("dialog"), "episode {place}")
-  }
+  expect tab.is_visible("Add three sample bookmarks?")
+  expect tab.is_visible(
+    "This moves your real bookmarks to episode 8 of Midnight Pojangmacha, episode 13 of The King's Taster and episode 13 of Tower Delivery."
+  )
 
   if each(true, false) { tab.click("Cancel") } else { tab.press("escape") }
   expect tab.is_visible("Nothing here yet") and tab.stored(:local, "reader") is none

@@ -50,6 +50,7 @@ h1, h2, h3 { font-weight: 800; letter-spacing: -0.02em }
 
 .field { display: grid; gap: 0.3rem; align-content: start; min-width: 0 }
 .field label { font-size: 0.875rem; font-weight: 700 }
+.field .multi-select input { flex: 1 1 2rem; width: 2rem; min-width: 2rem }
 .picker-seek .chip { color: var(--seek); background: var(--seek-fill) }
 .picker-avoid .chip { color: var(--avoid); background: var(--avoid-fill) }
 .picker-warn .chip { color: var(--warn); background: var(--warn-fill) }

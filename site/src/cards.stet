@@ -14,7 +14,7 @@ view Card(pick: Pick) {
   listing = glimpse.listing
 
   <li class="panel" data-series={listing.id}>
-    <Cover id={listing.id}/>
+    <Cover id={listing.id} class="art"/>
     <div class="body">
       <hgroup>
         <h3><a href="/series/{listing.id}">{listing.title}</a></h3>

@@ -15,3 +15,8 @@ input[type=range] { width: 100%; height: 2.2rem; margin: 0 }
   .filters { grid-template-columns: 1fr 1fr; gap: 0.4rem 0.6rem; padding: 0.6rem 0.75rem }
   .free { grid-column: 1 / -1; grid-template-columns: 10.5rem minmax(0, 1fr); gap: 0.75rem; align-items: center }
 }
+
+/* Half of a phone is too narrow for a chip with room to type beside it. */
+@media (width < 35rem) {
+  .filters { grid-template-columns: minmax(0, 1fr) }
+}

@@ -1,4 +1,4 @@
-import test_tabs { css, open_tab }
+import test_tabs { BrowserTab, css, open_tab }
 import ./browsing { count_of, matches, pick }
 
 with test_tabs
@@ -68,4 +68,19 @@ test "Backspace in an empty filter removes its last theme" {
   pick(tab, "Looking for", "Comedy")
   tab.press_in("Looking for", "backspace")
   expect tab.is_visible("Remove: Food") and not tab.is_visible("Remove: Comedy")
+}
+
+fn field_heights(tab: BrowserTab) -> List<F64> {
+  [340, 390, 560, 832, 992, 1280].map(width => {
+    tab.resize(width, 800)
+    tab.bounding_box(css(".picker-seek .multi-select")).height
+  })
+}
+
+test "a field with one chip has one line, even for the longest name" {
+  set_time_limit(120s)
+  tab = open_tab("/?search=hanyang")
+  empty = field_heights(tab)
+  pick(tab, "Looking for", each("Comedy", "Enemies to lovers"))
+  for i, height in field_heights(tab) { expect (height - empty[i]).abs() < 4.0 }
 }

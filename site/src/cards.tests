@@ -1,0 +1,35 @@
+import test_tabs { BrowserTab, css, open_blank_tab }
+import ./browsing { pick }
+
+with test_tabs
+
+fn open_on_phone() -> BrowserTab {
+  tab = open_blank_tab()
+  tab.add_touch_screen()
+  tab.resize(390, 800)
+  tab.visit("/")
+  tab
+}
+
+// The top and bottom of what the phone's two bars leave in view.
+fn between_bars(tab: BrowserTab) -> (F64, F64) {
+  header = tab.bounding_box(css(".shell > header"))
+  (header.y + header.height, tab.bounding_box(css(".shell nav")).y)
+}
+
+test "a phone can be scrolled to show the first two cards whole, with nothing dropped" {
+  set_time_limit(120s)
+  tab = open_on_phone()
+  pick(tab, "Looking for", "Comedy")
+  (top, bottom) = between_bars(tab)
+  tab.scroll_by(css("html"), 0.0, tab.bounding_boxes(css("#matches > li"))[0].y - top - 1.0)
+  cards = tab.bounding_boxes(css("#matches > li"))
+  expect top <= cards[0].y and cards[1].y + cards[1].height <= bottom
+
+  // Each cover keeps its shape, so none of its lettering is cut off.
+  covers = tab.bounding_boxes(css("#matches .cover"))
+  expect covers.size == 9 and covers.all(it => (it.width - 1.5 * it.height).abs() < 1.0)
+  words = tab.texts(css("#matches > li"))
+  tab.resize(1280, 800)
+  expect tab.texts(css("#matches > li")) == words
+}

@@ -15,5 +15,6 @@ limits site
   only site/src/shelf may use site/src/library.put_on_shelf, site/src/library.take_off_shelf
   only site/src/shelf may use site/src/library.put_back
   only site/src/warnings may use site/src/library.add_warning, site/src/library.set_warning
+  only site/src/warnings may use site/src/library.set_heads_up
 
 ui site/

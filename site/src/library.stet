@@ -80,6 +80,8 @@ pub fn set_warning(theme: Theme, response: Response?) {
   change(it => it.set_warning(theme, response))
 }
 
+pub fn set_heads_up(theme: Theme, is_on: Bool) { change(it => it.set_heads_up(theme, is_on)) }
+
 pub fn set_min_free(count: Size) { change(it => it.min_free = count) }
 
 pub fn clear_filters() { change(it => it.clear_filters()) }

@@ -125,6 +125,26 @@ test "whatever a tab missed, a control for a warning does what it was drawn to d
   }
 }
 
+fn with_heads_up(response: Response) -> Reader {
+  var made = with_warning(response)
+  made.set_heads_up(:betrayal, true)
+  made
+}
+
+test "whatever a tab missed, a heads-up's switch does what it was drawn to do" {
+  set_time_limit(120s)
+  tab = open_tab("/warnings")
+  for newer in [with_warning(none), with_warning(:hide), with_heads_up(:hide)] {
+    response = copy newer.warnings.get(:betrayal)
+    fall_behind(tab, with_warning(:flag), newer)
+    tab.click("Heads-up: Betrayal")
+    expect saved_reader(tab) == with_heads_up(response else :flag)
+    fall_behind(tab, with_heads_up(:flag), newer)
+    tab.click("Heads-up: Betrayal")
+    expect saved_reader(tab) == with_warning(response)
+  }
+}
+
 const partly_damaged = """
   \{"shelf":\{"ten-ring":\{"episode":40,"opinion":"loved"},"encore":\{"episode":"x","opinion":"liked"}},
   "stances":[["vampires","seek"]],"warnings":[["werewolves","flag"],["suicide","hide"]],"min_free":0}

@@ -24,8 +24,9 @@ pub data Reader {
   shelf: Map<Text, Bookmark> = Map(),  // The keys are series' ids.
   stances: Map<Theme, Stance> = Map(),
   warnings: Map<Theme, Response> = Map(),
+  heads_ups: Set<Theme> = Set(),
   min_free: Size = 0,
-}
+} where heads_ups.all(theme => warnings.has(theme))
 
 pub Bookmark is Json
 pub Reader is Json
@@ -156,23 +157,59 @@ pub fn Reader.add_warning(edit self, theme: Theme) {
 // With none, she opts out of the warning.
 pub fn Reader.set_warning(edit self, theme: Theme, response: Response?) {
   claim @warnings.get(theme) == response
-  claim identical(self, Reader { ..old self, warnings: @warnings })
+  claim identical(self, Reader { ..old self, warnings: @warnings, heads_ups: @heads_ups })
   claim every other: Theme {
     other == theme or @warnings.get(other) == (old @warnings).get(other)
   }
 
+  // Each heads-up stays as it was for as long as its warning is on.
+  claim every any_theme: Theme {
+    @heads_ups.has(any_theme) == ((old @heads_ups).has(any_theme) and @warnings.has(any_theme))
+  }
+
   match response {
     some(chosen) => @warnings[theme] = chosen
-    none => @warnings.retain((other, _) => other != theme)
+    none => {
+      @set_heads_up(theme, false)
+      @warnings.retain((other, _) => other != theme)
+    }
+  }
+}
+
+// A tab that's out of date can ask for a heads-up whose warning has gone, which then flags again.
+pub fn Reader.set_heads_up(edit self, theme: Theme, is_on: Bool) {
+  spec had = (old @warnings).get(theme)
+  claim @heads_ups.has(theme) == is_on
+  claim if is_on and had is none {
+    @warnings.get(theme) == :flag
+  } else {
+    identical(@warnings, old @warnings)
+  }
+
+  claim identical(self, Reader { ..old self, warnings: @warnings, heads_ups: @heads_ups })
+  claim every other: Theme {
+    other == theme or @warnings.get(other) == (old @warnings).get(other)
+  }
+
+  claim every other: Theme {
+    other == theme or @heads_ups.has(other) == (old @heads_ups).has(other)
+  }
+
+  if is_on {
+    @add_warning(theme)
+    @heads_ups.add(theme)
+  } else {
+    @heads_ups.swap_remove(theme)
   }
 }
 
 pub fn Reader.has_filters(self) -> Bool { not @stances.is_empty() or @min_free > 0 }
 
-// Her warnings aren't filters, and stay on.
+// Her warnings and heads-ups aren't filters, and stay on.
 pub fn Reader.clear_filters(edit self) {
   claim not @has_filters()
   claim identical(@warnings, old @warnings) and identical(@shelf, old @shelf)
+  claim identical(@heads_ups, old @heads_ups)
 
   @stances.clear()
   @min_free = 0

@@ -9,7 +9,7 @@ pub fn salvage(text: Str) -> Reader? {
 
   options = json.Options { allow_duplicates: true, keep_deeper_raw: true }
   save = json.parse_with(text, options) catch _ { return none }
-  var kept = Reader {}, has_min_free = false
+  var kept = Reader {}, heads_ups = List<Theme>(), has_min_free = false
   for part in try save.root().as_object() {
     match part.name {
       "shelf" => for entry in part.value.as_object() else json.no_members {
@@ -21,12 +21,19 @@ pub fn salvage(text: Str) -> Reader? {
       "warnings" => for (theme, name) in pairs_in(part.value) {
         kept.warnings[theme] = Response.from_name(name) else continue
       }
+      "heads_ups" => for entry in part.value.as_list() else continue {
+        heads_ups.push(entry.decode<Theme>() catch _ { continue })
+      }
       "min_free" => {
         kept.min_free = part.value.decode<Size>() catch _ { continue }
         has_min_free = true
       }
       else => {}
     }
+  }
+
+  for theme in heads_ups {
+    if kept.warnings.has(theme) { kept.set_heads_up(theme, true) }
   }
 
   if has_min_free or kept != Reader {} { kept } else { none }

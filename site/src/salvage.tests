@@ -14,6 +14,8 @@ const bad_pairs: List<Text> = junk + [
   `["death",null]`,
 ]
 
+const bad_themes: List<Text> = bad_pairs.filter(bad => bad != `"death"`) + [`"werewolves"`, "true"]
+
 // Which bad entry goes into a list, and where.
 data Damage { kind: u8, place: u8 }
 
@@ -30,6 +32,7 @@ test "bad entries, of any kind and in any place, take no good one with them" (
   in_shelf: List<Damage>,
   in_stances: List<Damage>,
   in_warnings: List<Damage>,
+  in_heads_ups: List<Damage>,
 ) {
   whole = json.parse(json.encode(reader))
   bookmarks = whole.at("shelf").entries().map(it => "{json.quote(it.name)}:{it.value.json()}")
@@ -37,17 +40,21 @@ test "bad entries, of any kind and in any place, take no good one with them" (
   stances = damaged(whole.at("stances").items().map(it => it.json()), in_stances, bad_pairs)
   warnings = damaged(whole.at("warnings").items().map(it => it.json()), in_warnings, bad_pairs)
   lists = "\"shelf\":\{{shelf}},\"stances\":[{stances}],\"warnings\":[{warnings}]"
-  kept = salvage("\{{lists},\"min_free\":{reader.min_free}}")
+  heads_ups = damaged(whole.at("heads_ups").items().map(it => it.json()), in_heads_ups, bad_themes)
+  kept = salvage("\{\"heads_ups\":[{heads_ups}],{lists},\"min_free\":{reader.min_free}}")
 
   // Comparing the texts compares the order of her warnings too.
   expect kept.map(it => json.encode(it)) == json.encode(reader)
 }
 
-test "a part that can't be read at all takes no other part with it" (reader: Reader) {
+test "a part that can't be read at all takes no other part with it, except a warning's heads-up" (
+  reader: Reader,
+) {
   (part, expected) = each(
     ("shelf", Reader { ..reader, shelf: Map() }),
     ("stances", Reader { ..reader, stances: Map() }),
-    ("warnings", Reader { ..reader, warnings: Map() }),
+    ("warnings", Reader { ..reader, warnings: Map(), heads_ups: Set() }),
+    ("heads_ups", Reader { ..reader, heads_ups: Set() }),
     ("min_free", Reader { ..reader, min_free: 0 }),
   )
   if expected == Reader {} { return }
@@ -67,3 +74,9 @@ expect salvage(`{}`) == Reader {}
 
 expect salvage(`{"warnings":[["war","hide"]],"warnings":[]}`).map(it => it.warnings.keys())
   == [:war]
+
+test "a heads-up doesn't outlast its own warning, or turn it on" {
+  death = each("", `["death","blur"],`)
+  kept = salvage("\{\"warnings\":[{death}[\"war\",\"hide\"]],\"heads_ups\":[\"death\",\"war\"]}")
+  expect kept.map(it => (it.warnings.keys(), it.heads_ups.keys())) == ([:war], [:war])
+}

@@ -21,6 +21,12 @@ view Warnings() at "/warnings" in Layout {
         <b>"Hide"</b>
         " keeps them out of your recommendations."
       </p>
+      <p>
+        "A warning's "
+        <b>"Heads-up"</b>
+        " reveals two more things about each series: whether the theme begins in the free episodes, "
+        "and whether it's coming in your stretch of ten episodes (1–10, 11–20 and so on)."
+      </p>
     </hgroup>
     <div class="families">
       for broad in themes.sensitive {
@@ -66,6 +72,18 @@ view Warning(theme: Theme, ...div) {
         </button>
       }
     </div>
+    if library.reader.warnings.has(theme) {
+      <label class="heads-up">
+        <input
+          type="checkbox"
+          role="switch"
+          aria-label="Heads-up: {theme.label}"
+          checked={library.reader.heads_ups.has(theme)}
+          on.change={library.set_heads_up(theme, checked)}
+        />
+        "Heads-up"
+      </label>
+    }
   </div>
 }
 

@@ -158,3 +158,35 @@ test "a theme that she avoids through a broader one is covered once a warning hi
   expect notes_under(tab, :murder) == ["Covered by Death", "Covered by Death"]
   expect notes_under(tab, :gore) == [only_so_far]
 }
+
+fn switches(tab: BrowserTab) -> Int { tab.count(role(:switch)) }
+
+test "a heads-up is off at first, is kept between Flag and Hide, and goes with its warning" {
+  set_time_limit(120s)
+  tab = open_tab("/warnings")
+  expect switches(tab) == 0 and tab.has_text(css("hgroup"), "Heads-up reveals two more things")
+  tab.click("Flag: Death")
+  expect switches(tab) == 1 and not tab.is_checked("Heads-up: Death")
+  tab.click("Heads-up: Death")
+  for response in ["Hide", "Flag"] {
+    tab.click("{response}: Death")
+    tab.reload()
+    expect tab.is_checked("Heads-up: Death")
+  }
+
+  tab.click(each("Off: Death", "Remove: Death"))
+  expect switches(tab) == 0
+  tab.click("Flag: Death")
+  expect not tab.is_checked("Heads-up: Death")
+}
+
+test "a heads-up doesn't spread to a broader or narrower warning, or change its own" {
+  set_time_limit(120s)
+  tab = open_warned("/warnings", [:deception, :betrayal, :infidelity], :hide)
+  before = saved_reader(tab)
+  tab.click("Heads-up: Betrayal")
+  expect saved_reader(tab) == Reader { ..before, heads_ups: Set.of([Theme.betrayal]) }
+  expect not tab.is_checked("Heads-up: Deception") and not tab.is_checked("Heads-up: Infidelity")
+  tab.click("Heads-up: Betrayal")
+  expect saved_reader(tab) == before
+}

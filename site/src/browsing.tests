@@ -28,6 +28,15 @@ pub fn read_to(tab: BrowserTab, id: Str, episode: Int) {
 
 pub fn timeline(tab: BrowserTab) -> List<Text> { tab.texts(css(".timeline b")) }
 
+// Flags each theme and turns on its heads-up. Leaves the tab on the Warnings screen.
+pub fn watch_for(tab: BrowserTab, themes: [Str]) {
+  tab.visit("/warnings")
+  for theme in themes {
+    tab.click("Flag: {theme}")
+    tab.click("Heads-up: {theme}")
+  }
+}
+
 // Starts from an empty shelf.
 pub fn accept_samples(tab: BrowserTab) {
   tab.click("Pretend I've begun three")

@@ -1,6 +1,7 @@
 // Puts the case for and against a series into words.
+import ./outlook { outlook_for }
 import ./recommend { Pick }
-import ./series { Tag }
+import ./series { Glimpse, HeadsUp, Tag }
 import ./taste { narrowest }
 import ./themes { Theme }
 
@@ -34,6 +35,17 @@ pub fn likeness(pick: Pick) -> Text? {
   best = try pick.likenesses.first()
   aside = if best.opinion == :loved { ", which you love" } else { "" }
   "Shares {listed(narrowest(best.shared))} with {best.title}{aside}"
+}
+
+// It names only her own theme, even if she knows of a narrower tag.
+pub fn outlook(heads_up: HeadsUp, glimpse: Glimpse) -> Text {
+  theme = heads_up.theme.label
+  match outlook_for(heads_up, glimpse) {
+    :coming(last) => "{theme} coming by episode {last}"
+    :begun(first) if glimpse.is_finished() => "{theme} from episode {first}"
+    :begun(first) => "{theme} from episode {first}, and it may recur"
+    :clear(last) => "No {theme} through episode {last}, but it comes later"
+  }
 }
 
 pub fn objection(pick: Pick) -> Text? {

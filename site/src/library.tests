@@ -235,3 +235,22 @@ test "if nothing in a save can be read, she's told that it's all gone, and the t
   tab.click("Flag: Gore")
   expect notices(tab).is_empty() and tab.stored(:local, "reader.unread") == text
 }
+
+test "an older save has no heads-ups, and one that can't be read leaves its warning on" {
+  set_time_limit(120s)
+  tab = open_with(
+    `{"shelf":{"royal-taster":{"episode":20,"opinion":"loved"}},"stances":[],"warnings":[["death","flag"]],"min_free":0}`,
+    "/shelf",
+  )
+  expect notices(tab).is_empty() and tab.texts(css(".warned")) == ["Death, somewhere in the run"]
+  tab.click("Warnings")
+  tab.click("Heads-up: Death")
+  tab.visit("/shelf")
+  expect notices(tab).is_empty() and tab.texts(css(".warned")) == ["Death coming by episode 30"]
+
+  saved_text = tab.stored(:local, "reader") else panic("she has saved")
+  tab.store(:local, "reader", saved_text.replace(`["death"]`, each(`["deth"]`, `[null]`, `"x"`)))
+  tab.reload()
+  expect notices(tab) == [partly_read]
+  expect tab.texts(css(".warned")) == ["Death, somewhere in the run"]
+}

@@ -235,7 +235,7 @@ pub fn Reader.avoided_over(self, theme: Theme) -> Theme? {
 pub fn Reader.survey(self, catalog: [Series]) -> List<Glimpse> {
   claim result.size == catalog.size
   claim every i, one in catalog {
-    identical(result[i], one.glimpse(@progress(one.listing.id), @warnings.keys()))
+    identical(result[i], one.glimpse(@progress(one.listing.id), @warnings.keys(), watched: @heads_ups))
   }
 
   // No tag reaches her from past her own bookmark in that series, and no warning comes unasked.
@@ -247,5 +247,5 @@ pub fn Reader.survey(self, catalog: [Series]) -> List<Glimpse> {
     every warning in glimpse.warnings { @warnings.has(warning) }
   }
 
-  catalog.map(one => one.glimpse(@progress(one.listing.id), @warnings.keys()))
+  catalog.map(one => one.glimpse(@progress(one.listing.id), @warnings.keys(), watched: @heads_ups))
 }

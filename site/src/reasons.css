@@ -26,6 +26,11 @@ li, .warned { display: flex; gap: 0.4rem; margin: 0 }
   line-height: 1.35;
 }
 
+.flags { display: grid; gap: 0.25rem }
+
+/* Its border, weight and bell set it apart even where colors can't be told. */
+.coming { border: 2px solid; color: var(--avoid); background: var(--avoid-fill); font-size: 0.9rem; font-weight: 800 }
+
 details { padding: 0.25rem 1rem }
 summary { padding-block: 0.5rem; font-weight: 700 }
 dl { display: block; margin: 0 }

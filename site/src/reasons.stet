@@ -22,9 +22,21 @@ pub view Reasons(pick: Pick) {
 
 pub view Flags(glimpse: Glimpse) {
   if glimpse.warnings.is_empty() { return }
-  <p class="warned">
-    <Icon name={icons.triangle_alert}/>"{explain.listed(glimpse.warnings)}, somewhere in the run"
-  </p>
+  others = glimpse.plain_warnings()
+
+  <div class="flags">
+    for heads_up in glimpse.heads_ups key heads_up.theme {
+      <p class="warned" class.coming={heads_up.is_coming}>
+        <Icon name={if heads_up.is_coming { icons.bell_ring } else { icons.triangle_alert }}/>
+        {explain.outlook(heads_up, glimpse)}
+      </p>
+    }
+    if not others.is_empty() {
+      <p class="warned">
+        <Icon name={icons.triangle_alert}/>"{explain.listed(others)}, somewhere in the run"
+      </p>
+    }
+  </div>
 }
 
 pub view LeftOut(picks: [Pick]) {

@@ -5,6 +5,9 @@ import ./themes { Theme }
 // Anyone may know what happens in this many episodes, which are a series' premise.
 pub const opening_episodes = 3
 
+// A heads-up looks no further than the end of her stretch: episodes 1 to 10, 11 to 20 and so on.
+const stretch_episodes = 10
+
 pub type Episode = Int where it >= 1
 
 // The last episode that a reader has finished, or 0 if she hasn't begun.
@@ -28,6 +31,13 @@ pub fn Series.new(take listing: Listing, take tags: List<Tag>) -> Series {
   Series { listing, tags }
 }
 
+// The two facts that a heads-up adds to a warning. Both count every tag at or beneath its theme.
+pub data HeadsUp {
+  theme: Theme,
+  is_in_free: Bool,  // Whether one begins by the last free episode.
+  is_coming: Bool,   // Whether one begins in her stretch, past what she may know.
+}
+
 // All that one reader may know about one series.
 pub type Glimpse {
   pub readonly listing: Listing,
@@ -36,11 +46,20 @@ pub type Glimpse {
 
   // Those of her warnings that apply. They don't say when, or which narrower theme set them off.
   pub readonly warnings: List<Theme>,
+
+  // One for each of those warnings that has a heads-up, in the same order.
+  pub readonly heads_ups: List<HeadsUp>,
 }
   claim @progress <= @listing.episodes
   claim every tag in @tags { tag.from <= @progress or tag.from <= opening_episodes }
 
-pub fn Series.glimpse(self, read_to: Progress, opted_into: [Theme]) -> Glimpse {
+// `watched` has the warnings for which she wants a heads-up.
+pub fn Series.glimpse(
+  self,
+  read_to: Progress,
+  opted_into: [Theme],
+  watched: Set<Theme> = Set(),
+) -> Glimpse {
   claim result.listing == @listing and result.progress == min(read_to, @listing.episodes)
 
   // She's told of every tag that she has reached, in the order of the story, and of no other.
@@ -63,12 +82,29 @@ pub fn Series.glimpse(self, read_to: Progress, opted_into: [Theme]) -> Glimpse {
 
   // A saved bookmark may be past the end, if the series has since lost episodes.
   progress = min(read_to, @listing.episodes)
+  warnings = opted_into.filter(warning => @ever_has(warning))
   Glimpse {
     listing: @listing,
     progress,
     tags: @tags_through(max(progress, opening_episodes)).sorted_by(tag => tag.from),
-    warnings: opted_into.filter(warning => @ever_has(warning)),
+    warnings,
+    heads_ups: warnings.filter(it => watched.has(it)).map(it => @heads_up_for(it, progress)),
   }
+}
+
+fn Series.heads_up_for(self, theme: Theme, progress: Progress) -> HeadsUp {
+  last_known = max(progress, opening_episodes)
+  last = end_of_stretch(progress, @listing.episodes)
+  HeadsUp {
+    theme,
+    is_in_free: @tags.any(tag => tag.theme.implies(theme) and tag.from <= @listing.free_episodes),
+    is_coming: @tags.any(tag => tag.theme.implies(theme) and last_known < tag.from <= last),
+  }
+}
+
+// A finished series has no stretch, so this is then her bookmark, and nothing lies in between.
+fn end_of_stretch(progress: Progress, episodes: Episode) -> Int {
+  progress + min(stretch_episodes - progress % stretch_episodes, episodes - progress)
 }
 
 // For a story that isn't in the catalog. The caller supplies the tags, so it learns nothing new.
@@ -132,9 +168,16 @@ pub proof fn has_broader_by(story: Series, theme: Theme, broad: Theme, episode: 
 // The last episode that she may know about.
 pub fn Glimpse.horizon(self) -> Int { max(@progress, min(opening_episodes, @listing.episodes)) }
 
+pub fn Glimpse.stretch_end(self) -> Int { end_of_stretch(@progress, @listing.episodes) }
+
 pub fn Glimpse.free_left(self) -> Int { max(0, @listing.free_episodes - @progress) }
 
 pub fn Glimpse.is_finished(self) -> Bool { @progress == @listing.episodes }
+
+// The warnings that apply and have no heads-up.
+pub fn Glimpse.plain_warnings(self) -> List<Theme> {
+  @warnings.filter(warning => not @heads_ups.any(heads_up => heads_up.theme == warning))
+}
 
 // The earliest tag that she knows of which is `theme`, or is beneath it.
 pub fn Glimpse.tag_under(self, theme: Theme) -> Tag? {

@@ -29,7 +29,7 @@ claim never uses Storage.set except [
   library.step_to, library.finish_episode, library.leap_to,
   library.take_off_shelf, library.put_on_shelf, library.put_back, library.set_opinion,
   library.take_stance, library.drop_stance, library.set_min_free, library.clear_filters,
-  library.add_warning, library.set_warning, library.set_heads_up,
+  library.add_warning, library.set_warning, library.set_heads_up, library.set_only_clear,
 ]
 
 pub view Layout(children: view()) {

@@ -52,6 +52,7 @@ pub fn objection(pick: Pick) -> Text? {
   match try pick.objection {
     :avoided(theme, tag) => "You're avoiding {through(theme, tag)}"
     :warned(theme) => "Your warning for {theme.label} applies somewhere in the run"
+    :in_free(theme) => "Your heads-up for {theme.label} applies to the free episodes"
     :dropped => "You dropped it"
     :finished => "You've read it all"
     :too_few_free if pick.glimpse.free_left() == 0 => "No free episodes left"

@@ -39,6 +39,16 @@ pub view Filters() {
         on.input={library.set_min_free(value)}
       />
     </div>
+    if not @reader.heads_ups.is_empty() {
+      <label class="only-clear">
+        <input
+          type="checkbox"
+          checked={@reader.only_clear}
+          on.change={library.set_only_clear(checked)}
+        />
+        "Only if the free episodes are clear"
+      </label>
+    }
     <Reach/>
   </div>
   for theme in @reader.themes_to(:seek) {

@@ -1,5 +1,5 @@
-import test_tabs { BrowserTab, css, open_tab }
-import ./browsing { count_of, matches, pick }
+import test_tabs { BrowserTab, css, open_blank_tab, open_tab }
+import ./browsing { count_of, matches, on_card, pick, watch_for }
 
 with test_tabs
 
@@ -83,4 +83,59 @@ test "a field with one chip has one line, even for the longest name" {
   empty = field_heights(tab)
   pick(tab, "Looking for", each("Comedy", "Enemies to lovers"))
   for i, height in field_heights(tab) { expect (height - empty[i]).abs() < 4.0 }
+}
+
+const only_clear = "Only if the free episodes are clear"
+
+test "asking for clear free episodes leaves out five series, until the filters are cleared" {
+  set_time_limit(120s)
+  families: List<Str> = ["Violence", "Death", "Abuse", "Illness"]
+  tab = open_blank_tab()
+  watch_for(tab, families)
+  tab.click("Find")
+  expect matches(tab).size == 24 and count_of(tab, "comedy") == "9"
+  tab.click(only_clear)
+  expect matches(tab).size == 19 and count_of(tab, "comedy") == "7"
+  tab.reload()
+  expect matches(tab).size == 19 and tab.is_checked(only_clear)
+  tab.click("5 left out, and why")
+  reasons = [
+    ("rank-f-janitor", "Violence"), ("hanyang-dead", "Violence"),
+    ("encore", "Abuse"), ("ten-ring", "Abuse"), ("cat-landlord", "Death"),
+  ]
+  for (id, theme) in reasons {
+    expect on_card(tab, id, "dd") == ["Your heads-up for {theme} applies to the free episodes"]
+  }
+
+  tab.click("Haenyeo Summer")
+  expect tab.texts(css("#similar h3"))
+    == ["Midnight Pojangmacha", "The King's Taster", "Kimchi in Orbit"]
+  tab.click("Find")
+  tab.click("Clear filters")
+  expect matches(tab).size == 24 and not tab.is_checked(only_clear)
+  tab.click("Warnings")
+  for theme in families { expect tab.is_checked("Heads-up: {theme}") }
+}
+
+test "hiding comes before the filter for clear free episodes, which goes with her last heads-up" {
+  set_time_limit(120s)
+  warnings = open_blank_tab()
+  watch_for(warnings, ["Death"])
+  tab = open_tab("/")
+  tab.click(only_clear)
+  expect matches(tab).size == 23
+  warnings.click("Hide: Death")
+  expect warnings.is_checked("Heads-up: Death") and matches(tab).size == 15
+  tab.click("9 left out, and why")
+  expect on_card(tab, "cat-landlord", "dd")
+    == ["Your warning for Death applies somewhere in the run"]
+  tab.click(css("#left-out a", text: "Plum Blossom Blade"))
+  expect tab.texts(css(".about .warned")) == ["No Death through episode 35, but it comes later"]
+
+  tab.click("Find")
+  warnings.click(each("Off: Death", "Heads-up: Death"))
+  warnings.click("Flag: Death")
+  expect not warnings.is_checked("Heads-up: Death") and not tab.is_visible(only_clear)
+  warnings.click("Heads-up: Death")
+  expect not tab.is_checked(only_clear) and matches(tab).size == 24
 }

@@ -84,4 +84,6 @@ pub fn set_heads_up(theme: Theme, is_on: Bool) { change(it => it.set_heads_up(th
 
 pub fn set_min_free(count: Size) { change(it => it.min_free = count) }
 
+pub fn set_only_clear(is_on: Bool) { change(it => it.set_only_clear(is_on)) }
+
 pub fn clear_filters() { change(it => it.clear_filters()) }

@@ -249,8 +249,26 @@ test "an older save has no heads-ups, and one that can't be read leaves its warn
   expect notices(tab).is_empty() and tab.texts(css(".warned")) == ["Death coming by episode 30"]
 
   saved_text = tab.stored(:local, "reader") else panic("she has saved")
-  tab.store(:local, "reader", saved_text.replace(`["death"]`, each(`["deth"]`, `[null]`, `"x"`)))
+  tab.store(:local, "reader", saved_text.replace(`["death"]`, each(`["deth"]`, `"x"`, "null")))
   tab.reload()
   expect notices(tab) == [partly_read]
   expect tab.texts(css(".warned")) == ["Death, somewhere in the run"]
+}
+
+const only_clear = "Only if the free episodes are clear"
+
+test "a tab that missed her last heads-up going can't leave its filter on" {
+  set_time_limit(120s)
+  tab = open_tab("/?search=hanyang")
+  fall_behind(tab, with_heads_up(:flag), with_warning(:flag))
+  tab.click(only_clear)
+  expect saved_reader(tab) == with_warning(:flag) and not tab.is_visible(only_clear)
+}
+
+test "a filter for clear free episodes that can't be read is off, and her heads-up stays on" {
+  set_time_limit(120s)
+  text = `{"warnings":[["death","flag"]],"heads_ups":["death"],"only_clear":?}`
+  tab = open_with(text.replace("?", each(`"yes"`, "null")), "/")
+  expect notices(tab) == [partly_read] and not tab.is_checked(only_clear)
+  expect matches(tab).size == 24
 }

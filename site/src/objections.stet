@@ -6,6 +6,7 @@ import ./themes { Theme }
 pub type Objection =
   | avoided(theme: Theme, tag: Tag)  // The tag is one that she knows of, at or beneath the theme.
   | warned(theme: Theme)
+  | in_free(theme: Theme)  // It has a heads-up, and begins by the last free episode.
   | dropped
   | finished
   | too_few_free
@@ -22,6 +23,10 @@ pub fn objection_to(glimpse: Glimpse, reader: Reader) -> Objection? {
     glimpse.warnings.has(theme) and (reader.warnings.get(theme) == :hide or avoids(reader, theme))
   }
 
+  claim if result is some(:in_free(theme)) {
+    reader.only_clear and any it in glimpse.heads_ups { it.theme == theme and it.is_in_free }
+  }
+
   claim if result is some(:dropped) { reader.opinion(glimpse.listing.id) == :dropped }
   claim if result is some(:finished) { glimpse.progress == glimpse.listing.episodes }
   claim if result is some(:too_few_free) {
@@ -34,6 +39,10 @@ pub fn objection_to(glimpse: Glimpse, reader: Reader) -> Objection? {
 
   for warning in glimpse.warnings {
     if hides(warning, reader) { return :warned(warning) }
+  }
+
+  if reader.only_clear and glimpse.heads_ups.first_where(it => it.is_in_free) is some(first) {
+    return :in_free(first.theme)
   }
 
   if reader.opinion(glimpse.listing.id) == :dropped { return :dropped }
@@ -56,6 +65,7 @@ pub spec fn is_acceptable(glimpse: Glimpse, reader: Reader) -> Bool {
   (every tag in glimpse.tags { not avoids(reader, tag.theme) })
     and (every warning in glimpse.warnings { not avoids(reader, warning) })
     and (every warning in glimpse.warnings { reader.warnings.get(warning) != :hide })
+    and (every heads_up in glimpse.heads_ups { not (reader.only_clear and heads_up.is_in_free) })
     and reader.opinion(glimpse.listing.id) != :dropped
     and glimpse.progress < glimpse.listing.episodes
     and (reader.min_free == 0

@@ -71,3 +71,28 @@ test "a theme that she avoids is covered by the first broader warning that hides
   reader.take_stance(:suspense, :avoid)
   expect covering_warning(:murder, reader) == :crime
 }
+
+test "a heads-up rules out a series whose theme begins by the last free episode, and no other" {
+  var reader = Reader {}
+  reader.set_heads_up(:death, true)
+  reader.add_warning(:violence)
+  stories = [10, 11].map(from => story("a", [(:gore, 5), (:suicide, from)], free: 10))
+  reader.read_to("a", each(0, 10, 25))
+  expect reader.survey(stories).all(it => objection_to(it, reader) is none)
+  reader.set_only_clear(true)
+  expect reader.survey(stories).map(it => objection_to(it, reader)) == [:in_free(:death), none]
+}
+
+test "a heads-up's reason names her first, after avoiding and hiding and before the rest" {
+  stories = [story("a", [(:food, 1), (:murder, 9), (:war, 30)])]
+  var reader = Reader { min_free: 50 }
+  reader.shelf["a"] = Bookmark { episode: each(5, 40), opinion: each(:liked, :dropped) }
+  for theme in [Theme.war, Theme.death, Theme.violence] { reader.add_warning(theme) }
+  for theme in [Theme.violence, Theme.death, Theme.war] { reader.set_heads_up(theme, true) }
+  reader.set_only_clear(true)
+  expect objection_to(reader.survey(stories)[0], reader) == :in_free(:death)
+  reader.set_warning(:war, :hide)
+  expect objection_to(reader.survey(stories)[0], reader) == :warned(:war)
+  reader.take_stance(:food, :avoid)
+  expect objection_to(reader.survey(stories)[0], reader) is some(:avoided(:food, _))
+}

@@ -26,10 +26,13 @@ pub data Reader {
   warnings: Map<Theme, Response> = Map(),
   heads_ups: Set<Theme> = Set(),
   min_free: Size = 0,
-} where heads_ups.all(theme => warnings.has(theme))
+  only_clear: Bool = false,  // The filter "Only if the free episodes are clear".
+} where heads_ups.all(theme => warnings.has(theme)) and not (only_clear and heads_ups.is_empty())
 
 pub Bookmark is Json
-pub Reader is Json
+
+// A null counts as damage, or it would turn a heads-up or a filter off without a notice.
+pub Reader is Json { null_is_none = false }
 
 pub fn Reader.progress(self, id: Str) -> Progress { @shelf.get(id)?.episode else 0 }
 
@@ -157,7 +160,9 @@ pub fn Reader.add_warning(edit self, theme: Theme) {
 // With none, she opts out of the warning.
 pub fn Reader.set_warning(edit self, theme: Theme, response: Response?) {
   claim @warnings.get(theme) == response
-  claim identical(self, Reader { ..old self, warnings: @warnings, heads_ups: @heads_ups })
+  claim identical(@shelf, old @shelf) and identical(@stances, old @stances)
+  claim @min_free == old @min_free
+    and @only_clear == (old @only_clear and not @heads_ups.is_empty())
   claim every other: Theme {
     other == theme or @warnings.get(other) == (old @warnings).get(other)
   }
@@ -186,7 +191,9 @@ pub fn Reader.set_heads_up(edit self, theme: Theme, is_on: Bool) {
     identical(@warnings, old @warnings)
   }
 
-  claim identical(self, Reader { ..old self, warnings: @warnings, heads_ups: @heads_ups })
+  claim identical(@shelf, old @shelf) and identical(@stances, old @stances)
+  claim @min_free == old @min_free
+    and @only_clear == (old @only_clear and not @heads_ups.is_empty())
   claim every other: Theme {
     other == theme or @warnings.get(other) == (old @warnings).get(other)
   }
@@ -199,11 +206,20 @@ pub fn Reader.set_heads_up(edit self, theme: Theme, is_on: Bool) {
     @add_warning(theme)
     @heads_ups.add(theme)
   } else {
+    if @heads_ups.all(other => other == theme) { @only_clear = false }
     @heads_ups.swap_remove(theme)
   }
 }
 
-pub fn Reader.has_filters(self) -> Bool { not @stances.is_empty() or @min_free > 0 }
+// A tab that's out of date can offer the filter after her last heads-up has gone.
+pub fn Reader.set_only_clear(edit self, is_on: Bool) {
+  claim @only_clear == (is_on and not @heads_ups.is_empty())
+  claim identical(self, Reader { ..old self, only_clear: @only_clear })
+
+  @only_clear = is_on and not @heads_ups.is_empty()
+}
+
+pub fn Reader.has_filters(self) -> Bool { not @stances.is_empty() or @min_free > 0 or @only_clear }
 
 // Her warnings and heads-ups aren't filters, and stay on.
 pub fn Reader.clear_filters(edit self) {
@@ -213,6 +229,7 @@ pub fn Reader.clear_filters(edit self) {
 
   @stances.clear()
   @min_free = 0
+  @only_clear = false
 }
 
 pub fn Reader.themes_to(self, stance: Stance) -> List<Theme> {
@@ -235,7 +252,10 @@ pub fn Reader.avoided_over(self, theme: Theme) -> Theme? {
 pub fn Reader.survey(self, catalog: [Series]) -> List<Glimpse> {
   claim result.size == catalog.size
   claim every i, one in catalog {
-    identical(result[i], one.glimpse(@progress(one.listing.id), @warnings.keys(), watched: @heads_ups))
+    identical(
+      result[i],
+      one.glimpse(@progress(one.listing.id), @warnings.keys(), watched: @heads_ups),
+    )
   }
 
   // No tag reaches her from past her own bookmark in that series, and no warning comes unasked.

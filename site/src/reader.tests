@@ -19,3 +19,14 @@ test "progress in one series opens nothing in another" {
 test "a reader is loaded as she was saved" (reader: Reader) {
   expect json.try_decode<Reader>(json.encode(reader)) == reader
 }
+
+test "the filter for clear free episodes lasts until her last heads-up goes" {
+  var reader = Reader {}
+  for theme in [Theme.death, Theme.abuse] { reader.set_heads_up(theme, true) }
+  reader.set_only_clear(true)
+  reader.set_warning(:death, none)
+  reader.set_heads_up(:death, false)
+  expect reader.only_clear
+  reader.set_heads_up(:abuse, false)
+  expect not reader.only_clear
+}

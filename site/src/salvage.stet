@@ -9,7 +9,7 @@ pub fn salvage(text: Str) -> Reader? {
 
   options = json.Options { allow_duplicates: true, keep_deeper_raw: true }
   save = json.parse_with(text, options) catch _ { return none }
-  var kept = Reader {}, heads_ups = List<Theme>(), has_min_free = false
+  var kept = Reader {}, heads_ups = List<Theme>(), only_clear = false, has_min_free = false
   for part in try save.root().as_object() {
     match part.name {
       "shelf" => for entry in part.value.as_object() else json.no_members {
@@ -28,14 +28,17 @@ pub fn salvage(text: Str) -> Reader? {
         kept.min_free = part.value.decode<Size>() catch _ { continue }
         has_min_free = true
       }
+      "only_clear" => only_clear = part.value.decode<Bool>() catch _ { continue }
       else => {}
     }
   }
 
+  // These depend on her warnings, which may have come later in the text.
   for theme in heads_ups {
     if kept.warnings.has(theme) { kept.set_heads_up(theme, true) }
   }
 
+  kept.set_only_clear(only_clear)
   if has_min_free or kept != Reader {} { kept } else { none }
 }
 

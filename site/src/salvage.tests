@@ -41,24 +41,27 @@ test "bad entries, of any kind and in any place, take no good one with them" (
   warnings = damaged(whole.at("warnings").items().map(it => it.json()), in_warnings, bad_pairs)
   lists = "\"shelf\":\{{shelf}},\"stances\":[{stances}],\"warnings\":[{warnings}]"
   heads_ups = damaged(whole.at("heads_ups").items().map(it => it.json()), in_heads_ups, bad_themes)
-  kept = salvage("\{\"heads_ups\":[{heads_ups}],{lists},\"min_free\":{reader.min_free}}")
+  filters = "\"min_free\":{reader.min_free},\"only_clear\":{reader.only_clear}"
+  kept = salvage("\{{filters},\"heads_ups\":[{heads_ups}],{lists}}")
 
   // Comparing the texts compares the order of her warnings too.
   expect kept.map(it => json.encode(it)) == json.encode(reader)
 }
 
-test "a part that can't be read at all takes no other part with it, except a warning's heads-up" (
+test "a part that can't be read at all takes no other part with it, except what depends on it" (
   reader: Reader,
 ) {
   (part, expected) = each(
     ("shelf", Reader { ..reader, shelf: Map() }),
     ("stances", Reader { ..reader, stances: Map() }),
-    ("warnings", Reader { ..reader, warnings: Map(), heads_ups: Set() }),
-    ("heads_ups", Reader { ..reader, heads_ups: Set() }),
+    ("warnings", Reader { ..reader, warnings: Map(), heads_ups: Set(), only_clear: false }),
+    ("heads_ups", Reader { ..reader, heads_ups: Set(), only_clear: false }),
+    ("only_clear", Reader { ..reader, only_clear: false }),
     ("min_free", Reader { ..reader, min_free: 0 }),
   )
   if expected == Reader {} { return }
   for bad in [`"x"`, "-1", "2.5", "null", "true", `[[]]`, `{"a":1}`] {
+    if part == "only_clear" and bad == "true" { continue }  // That's a good value there.
     expect salvage(json.merged(json.encode(reader), "\{\"{part}\":{bad}}")) == expected
   }
 }

@@ -103,9 +103,11 @@ test "every warning that's on has a row, where it can be changed" {
   for theme in Theme.all { expect labels.has(theme.label) }
 }
 
-test "no other control turns a warning on or off" {
+test "no other control turns a warning or a heads-up on or off" {
   set_time_limit(120s)
-  tab = open_warned("/shelf", [:death], :hide)
+  tab = open_warned("/warnings", [:death], :hide)
+  tab.click("Heads-up: Death")
+  tab.click("My shelf")
   accept_samples(tab)
   tab.click("Remove Tower Delivery")
   tab.click("Undo")
@@ -116,9 +118,11 @@ test "no other control turns a warning on or off" {
   tab.click("Avoid Death")
   tab.click("Avoid Abuse")
   tab.type("Free episodes left", "5")
+  tab.click("Only if the free episodes are clear")
   tab.click("Clear filters")
   saved = saved_reader(tab)
   expect saved.warnings.keys() == [:death] and saved.warnings.get(:death) == :hide
+  expect saved.heads_ups.keys() == [:death]
 }
 
 test "a tab that missed a new warning doesn't save over it" {

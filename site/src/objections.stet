@@ -91,6 +91,24 @@ pub proof fn nothing_unwanted_slips_through(
   claim if is_reached and reader.stances.get(theme) == :avoid { not is_acceptable(glimpse, reader) }
   claim if is_in_run and reader.warnings.get(theme) == :hide { not is_acceptable(glimpse, reader) }
   claim if is_in_run and reader.warnings.has(theme) { glimpse.warnings.has(theme) }
+  claim if reader.only_clear and reader.heads_ups.has(theme) {
+    not has_by(catalog[i], theme, listing.free_episodes) or not is_acceptable(glimpse, reader)
+  }
+}
+
+// Heads-ups bring no series back, and leave one out only through their filter, for a true reason.
+pub proof fn heads_ups_only_filter(catalog: [Series], i: Int, reader: Reader) {
+  require 0 <= i < catalog.size
+
+  spec without = Reader { ..reader, heads_ups: Set(), only_clear: false }
+  spec (glimpse, plain) = (reader.survey(catalog)[i], without.survey(catalog)[i])
+  spec is_clear = every theme in reader.heads_ups {
+    not has_by(catalog[i], theme, catalog[i].listing.free_episodes)
+  }
+
+  claim glimpse.tags == plain.tags and glimpse.warnings == plain.warnings
+  claim is_acceptable(glimpse, reader)
+    == (is_acceptable(plain, without) and (is_clear or not reader.only_clear))
 }
 
 // The warning that she's told covers a theme which has none of its own.

@@ -22,6 +22,7 @@ pub view Reasons(pick: Pick) {
 
 pub view Flags(glimpse: Glimpse) {
   if glimpse.warnings.is_empty() { return }
+
   others = glimpse.plain_warnings()
 
   <div class="flags">

@@ -156,6 +156,7 @@ pub proof fn spoilers_change_nothing(
       rewrite[i],
       reader.progress(catalog[i].listing.id),
       reader.warnings.keys(),
+      reader.heads_ups,
     )
   }
 
@@ -173,6 +174,7 @@ pub proof fn spoilers_change_nothing(
       rewrite[i],
       reader.progress(catalog[i].listing.id),
       reader.warnings.keys(),
+      reader.heads_ups,
     )
   }
 }

@@ -80,6 +80,18 @@ pub fn Series.glimpse(
     }
   }
 
+  // Each of those warnings has a heads-up just if she asked for one, and both its facts are true.
+  claim result.heads_ups.map(it => it.theme) == result.warnings.filter(it => watched.has(it))
+  claim every theme: Theme {
+    (any it in result.heads_ups { it.theme == theme })
+      == (result.warnings.has(theme) and watched.has(theme))
+  }
+
+  claim every heads_up in result.heads_ups {
+    heads_up.is_in_free == has_by(self, heads_up.theme, @listing.free_episodes)
+      and heads_up.is_coming == lies_ahead_in_stretch(self, heads_up.theme, read_to)
+  }
+
   // A saved bookmark may be past the end, if the series has since lost episodes.
   progress = min(read_to, @listing.episodes)
   warnings = opted_into.filter(warning => @ever_has(warning))
@@ -116,16 +128,20 @@ fn Series.tags_through(self, last: Int) -> List<Tag> { @tags.filter(tag => tag.f
 
 fn Series.ever_has(self, theme: Theme) -> Bool { @tags.any(tag => tag.theme.implies(theme)) }
 
-// Rewrite the rest of a story in any way that leaves the answers to her warnings alone, and the
-// reader can't tell.
+// Rewrite the rest of a story in any way that leaves alone the answers to her warnings, and the two
+// facts of each heads-up, and the reader can't tell.
 pub proof fn later_tags_change_nothing(
   story: Series,
   rewrite: Series,
   read_to: Progress,
   opted_into: [Theme],
+  watched: Set<Theme>,
 ) {
-  require differ_only_later(story, rewrite, read_to, opted_into)
-  claim identical(story.glimpse(read_to, opted_into), rewrite.glimpse(read_to, opted_into))
+  require differ_only_later(story, rewrite, read_to, opted_into, watched)
+  claim identical(
+    story.glimpse(read_to, opted_into, watched: watched),
+    rewrite.glimpse(read_to, opted_into, watched: watched),
+  )
 
   warnings_agree(story, rewrite, opted_into)
 }
@@ -142,10 +158,15 @@ pub spec fn differ_only_later(
   b: Series,
   read_to: Progress,
   opted_into: [Theme],
+  watched: Set<Theme>,
 ) -> Bool {
   last = max(min(read_to, a.listing.episodes), opening_episodes)
   identical(a.listing, b.listing)
     and a.tags.filter(tag => tag.from <= last) == b.tags.filter(tag => tag.from <= last)
+    and (every theme in watched {
+      has_by(a, theme, a.listing.free_episodes) == has_by(b, theme, b.listing.free_episodes)
+        and lies_ahead_in_stretch(a, theme, read_to) == lies_ahead_in_stretch(b, theme, read_to)
+    })
     and every warning in opted_into {
       a.tags.any(tag => tag.theme.implies(warning)) == b.tags.any(tag => tag.theme.implies(warning))
     }
@@ -154,6 +175,20 @@ pub spec fn differ_only_later(
 // Whether the story has this theme, or one beneath it, by this episode. Only a proof can ask.
 pub spec fn has_by(story: Series, theme: Theme, episode: Int) -> Bool {
   any tag in story.tags { tag.from <= episode and tag.theme.implies(theme) }
+}
+
+// Whether an episode is in the same ten as her next unread one. A finished series has none that is.
+pub spec fn is_in_stretch(episode: Int, read_to: Int, episodes: Int) -> Bool {
+  read_to < episodes and 1 <= episode <= episodes and (episode - 1) / 10 == read_to / 10
+}
+
+// Whether a tag at or beneath this theme begins in her stretch, past what she may know.
+pub spec fn lies_ahead_in_stretch(story: Series, theme: Theme, read_to: Int) -> Bool {
+  any tag in story.tags {
+    tag.theme.implies(theme)
+      and tag.from > max(3, read_to)
+      and is_in_stretch(tag.from, read_to, story.listing.episodes)
+  }
 }
 
 pub proof fn has_broader_by(story: Series, theme: Theme, broad: Theme, episode: Int) {
@@ -176,6 +211,10 @@ pub fn Glimpse.is_finished(self) -> Bool { @progress == @listing.episodes }
 
 // The warnings that apply and have no heads-up.
 pub fn Glimpse.plain_warnings(self) -> List<Theme> {
+  claim every theme: Theme {
+    result.has(theme) == (@warnings.has(theme) and every it in @heads_ups { it.theme != theme })
+  }
+
   @warnings.filter(warning => not @heads_ups.any(heads_up => heads_up.theme == warning))
 }
 

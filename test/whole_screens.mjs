@@ -101,6 +101,9 @@ async function snapshot(selector) {
     seen = now;
   }
 
+  // The router's note goes inside a dialog, if one opens within a moment of following a link.
+  seen = seen.replace(/<div style="[^"]*clip-path: inset\(50%\);"><\/div>(?=<\/dialog>)/, "");
+
   // The widgets draw their ids at random.
   return seen.replaceAll(/[\da-f]{8}(-[\da-f]{4}){3}-[\da-f]{12}/g, "…");
 }

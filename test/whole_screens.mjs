@@ -1,5 +1,5 @@
 #!/usr/bin/env node
-// Rule 1, for all that's drawn: rewrite the tags ahead of a reader, and no screen's HTML changes.
+// Rules 1 and 7, for all that's drawn: rewrite the tags ahead of a reader, and no screen's HTML changes.
 //
 // The rewrite is made in a copy of catalog.stet, from which the page is built again. So it reaches
 // a screen by any route that the real tags could, including one that the proofs don't cover.
@@ -34,10 +34,18 @@ const readers = {
     warnings: { death: "flag", abuse: "hide", infidelity: "flag" },
     min_free: 8,
   },
+  watchful: {
+    ...newcomer,
+    shelf: { "royal-taster": at(20), "last-train": at(30), "apartment-404": at(10) },
+    warnings: { violence: "flag", death: "flag", abuse: "hide", suicide: "flag" },
+    heads_ups: ["abuse", "death"],
+    only_clear: true,
+  },
 };
 
 // Each is Stet code for the themes that come next in a series, in place of all its later tags.
-// Both leave the answers to her warnings as they were.
+// Both leave the answers to her warnings as they were. Each theme begins as soon as it can without
+// changing either fact of a heads-up.
 const rewrites = {
   emptied: "set_off",
   crowded: "Theme.all.filter(theme => not silent.any(warning => theme.implies(warning)))",
@@ -48,20 +56,34 @@ const catalog = fs.readFileSync("site/src/catalog.stet", "utf8");
 function rewritten(reader, themesAhead) {
   const bookmarks = Object.entries(reader.shelf).map(([id, it]) => `("${id}", ${it.episode})`);
   const warnings = Object.keys(reader.warnings).map((name) => `:${name}`);
+  const watched = (reader.heads_ups ?? []).map((name) => `:${name}`);
   assert(catalog.includes("fn tagged("), "catalog.stet no longer makes its series with `tagged`.");
   return `${catalog.replace("fn tagged(", "fn tagged_as_given(")}
 fn tagged(take listing: Listing, tags: [(Theme, Episode)]) -> Series {
   bookmarks: List<(Text, Int)> = [${bookmarks.join(", ")}]
   warnings: List<Theme> = [${warnings.join(", ")}]
-  last_known = max(${openingEpisodes}, bookmarks.first_where(it => it.0 == listing.id)?.1 else 0)
+  watched: List<Theme> = [${watched.join(", ")}]
+  bookmark = bookmarks.first_where(it => it.0 == listing.id)?.1 else 0
+  last_known = max(${openingEpisodes}, bookmark)
   if last_known >= listing.episodes { return tagged_as_given(listing, tags) }
 
   set_off = warnings.filter(warning => tags.any(tag => tag.0.implies(warning)))
   silent = warnings.filter(warning => not set_off.has(warning))
   _ = silent
+  stretch_end = bookmark / 10 * 10 + 10
+  not_coming = watched.filter(warning => {
+    not tags.any(tag => tag.0.implies(warning) and last_known < tag.1 <= stretch_end)
+  })
+  not_in_free = watched.filter(warning => {
+    not tags.any(tag => tag.0.implies(warning) and tag.1 <= listing.free_episodes)
+  })
+
   var kept = tags.filter(tag => tag.1 <= last_known)
   for next in ${themesAhead} {
-    if not kept.any(tag => tag.0 == next) { kept.push((next, last_known + 1)) }
+    var after = last_known
+    if not_coming.any(warning => next.implies(warning)) { after = stretch_end }
+    if not_in_free.any(warning => next.implies(warning)) { after = max(after, listing.free_episodes) }
+    if after < listing.episodes and not kept.any(tag => tag.0 == next) { kept.push((next, after + 1)) }
   }
 
   tagged_as_given(listing, kept)

@@ -1,5 +1,5 @@
 import test_tabs { BrowserTab, css, open_blank_tab }
-import ./browsing { pick }
+import ./browsing { pick, watch_for }
 
 with test_tabs
 
@@ -32,4 +32,17 @@ test "a phone can be scrolled to show the first two cards whole, with nothing dr
   words = tab.texts(css("#matches > li"))
   tab.resize(1280, 800)
   expect tab.texts(css("#matches > li")) == words
+}
+
+test "any two cards in a row fit a phone, even with a heads-up for each sensitive family" {
+  set_time_limit(120s)
+  tab = open_on_phone()
+  watch_for(tab, ["Violence", "Death", "Abuse", "Illness"])
+  tab.click("Find")
+  (top, bottom) = between_bars(tab)
+  cards = tab.bounding_boxes(css("#matches > li"))
+  expect cards.size == 24 and not tab.overflows_horizontally(css("#matches > li"))
+  for i in 1..cards.size {
+    expect cards[i].y + cards[i].height - cards[i - 1].y <= bottom - top
+  }
 }

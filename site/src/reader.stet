@@ -20,6 +20,7 @@ pub type Stance = seek | avoid
 // What to do with a series that sets off a warning.
 pub type Response = flag | hide
 
+// A heads-up needs its warning, and the filter for clear free episodes needs a heads-up.
 pub data Reader {
   shelf: Map<Text, Bookmark> = Map(),  // The keys are series' ids.
   stances: Map<Theme, Stance> = Map(),

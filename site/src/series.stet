@@ -5,7 +5,7 @@ import ./themes { Theme }
 // Anyone may know what happens in this many episodes, which are a series' premise.
 pub const opening_episodes = 3
 
-// A heads-up looks no further than the end of her stretch: episodes 1 to 10, 11 to 20 and so on.
+// For heads-ups, a run is cut into fixed stretches: episodes 1 to 10, 11 to 20 and so on.
 const stretch_episodes = 10
 
 pub type Episode = Int where it >= 1

@@ -1,4 +1,5 @@
-// Puts the case for and against a series into words.
+// Puts into words the case for and against a series, and what she can say of it to a friend.
+import ./friend { Talk }
 import ./outlook { outlook_for }
 import ./recommend { Pick }
 import ./series { Glimpse, HeadsUp, Tag }
@@ -58,5 +59,25 @@ pub fn objection(pick: Pick) -> Text? {
     :too_few_free if pick.glimpse.free_left() == 0 => "No free episodes left"
     :too_few_free =>
       "Only {pick.glimpse.free_left().with_noun("free episode", "free episodes")} left"
+  }
+}
+
+// Every series has tags in its opening, so there's always something that the friend knows.
+pub fn friend_knows(talk: Talk) -> Text {
+  aside = if talk.is_friend_ahead { " They're ahead of you, so they may know more." } else { "" }
+  "They know about {listed(talk.shared.map(tag => tag.theme))}.{aside}"
+}
+
+pub fn keep_quiet(talk: Talk) -> Text {
+  if talk.secrets.is_empty() { return "There's nothing to keep quiet about." }
+  "Don't mention {listed(talk.secrets.map(tag => tag.theme), conjunction: "or")}."
+}
+
+pub fn next_surprise(talk: Talk) -> Text {
+  match talk.next {
+    :coming(episode) => "Their next surprise is in episode {episode}."
+    :none_left => "No surprises are left for them."
+    :sealed(last) =>
+      "If they have another surprise, it's after episode {last}, which is as far as you know."
   }
 }

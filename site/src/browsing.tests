@@ -1,6 +1,6 @@
 // Steps and questions that the page tests share.
 import json
-import test_tabs { BrowserTab, css, role }
+import test_tabs { BrowserTab, css, open_blank_tab, role }
 import ./reader { Reader }
 
 pub fn matches(tab: BrowserTab) -> List<Text> { tab.texts(css("#matches h3")) }
@@ -45,4 +45,18 @@ pub fn accept_samples(tab: BrowserTab) {
 
 pub fn saved_reader(tab: BrowserTab) -> Reader {
   json.decode<Reader>(tab.stored(:local, "reader") else "\{}")
+}
+
+pub fn open_on_phone() -> BrowserTab {
+  tab = open_blank_tab()
+  tab.add_touch_screen()
+  tab.resize(390, 800)
+  tab.visit("/")
+  tab
+}
+
+// The top and bottom of what the phone's two bars leave in view.
+pub fn between_bars(tab: BrowserTab) -> (F64, F64) {
+  header = tab.bounding_box(css(".shell > header"))
+  (header.y + header.height, tab.bounding_box(css(".shell nav")).y)
 }

@@ -1,21 +1,7 @@
-import test_tabs { BrowserTab, css, open_blank_tab }
-import ./browsing { pick, watch_for }
+import test_tabs { css }
+import ./browsing { between_bars, open_on_phone, pick, watch_for }
 
 with test_tabs
-
-fn open_on_phone() -> BrowserTab {
-  tab = open_blank_tab()
-  tab.add_touch_screen()
-  tab.resize(390, 800)
-  tab.visit("/")
-  tab
-}
-
-// The top and bottom of what the phone's two bars leave in view.
-fn between_bars(tab: BrowserTab) -> (F64, F64) {
-  header = tab.bounding_box(css(".shell > header"))
-  (header.y + header.height, tab.bounding_box(css(".shell nav")).y)
-}
 
 test "a phone can be scrolled to show the first two cards whole, with nothing dropped" {
   set_time_limit(120s)

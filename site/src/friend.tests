@@ -70,3 +70,9 @@ test "she can't tell a story with a twist ahead of her from one without" {
   friend_at: Progress = each(0..=40)
   expect lines_for(twisted, 20, friend_at) == lines_for(plain, 20, friend_at)
 }
+
+expect read_entry(each("", "  ", "\u{3000}"), 94) == :blank
+expect read_entry(each("20", " 20 ", "020"), 94) == :episode(20)
+expect read_entry("0", 94) == :episode(0) and read_entry("94", 94) == :episode(94)
+expect read_entry(each("95", "-1", "-0", "+2", "2.5", "2 0", "1e1", "soon"), 94) == :invalid
+expect read_entry("9".repeat(40), 94) == :invalid

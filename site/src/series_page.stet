@@ -3,6 +3,7 @@ import ./app { Layout, NotFound }
 import ./bookmark { BookmarkForm, NextEpisode, Opinions }
 import ./cards { Cards }
 import ./cover { Cover }
+import ./friend_panel { FriendPanel }
 import ./library
 import ./reasons { Reasons }
 import ./recommend
@@ -23,6 +24,7 @@ view SeriesPage(id: Text) at "/series/{id}" in Layout {
         </section>
         <StorySoFar glimpse={glimpse}/>
       </div>
+      if glimpse.progress > 0 { <FriendPanel key={id} glimpse={glimpse}/> }
       <MoreLike glimpse={glimpse}/>
     </article>
   } else {

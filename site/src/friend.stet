@@ -1,7 +1,8 @@
 // What she can say to a friend who's reading the same series. It's worked out from her glimpse
 // alone, so asking about a friend who's further on can't spoil her.
 import unicode
-import ./series { Episode, Glimpse, Progress, Tag, opening_episodes }
+import ./reader { Reader }
+import ./series { Episode, Glimpse, Progress, Series, Tag, all_tags, opening_episodes }
 
 // What she has typed for the friend's last episode.
 pub type Entry = blank | invalid | episode(Progress)
@@ -20,6 +21,10 @@ pub type Surprise = coming(in_episode: Episode) | none_left | sealed(after: Int)
 pub data Talk { shared: List<Tag>, secrets: List<Tag>, next: Surprise, is_friend_ahead: Bool }
 
 pub fn talk_with(friend_at: Progress, glimpse: Glimpse) -> Talk {
+  // Both lists keep the timeline's order.
+  claim result.shared == glimpse.tags.filter(tag => tag.from <= 3 or tag.from <= friend_at)
+  claim result.secrets == glimpse.tags.filter(tag => tag.from > 3 and tag.from > friend_at)
+
   last_shared = max(friend_at, opening_episodes)
   secrets = glimpse.tags.filter(tag => tag.from > last_shared)
   next: Surprise = if secrets.first() is some(earliest) {
@@ -36,4 +41,67 @@ pub fn talk_with(friend_at: Progress, glimpse: Glimpse) -> Talk {
     next,
     is_friend_ahead: friend_at > glimpse.horizon(),
   }
+}
+
+// Going by the catalog's own tags, the three lines are true, and say all that she may know.
+pub proof fn talk_follows_the_story(
+  catalog: [Series],
+  i: Int,
+  reader: Reader,
+  friend_at: Progress,
+) {
+  require 0 <= i < catalog.size and friend_at <= catalog[i].listing.episodes
+
+  spec tags = all_tags(catalog[i])
+  spec episodes = catalog[i].listing.episodes
+  spec hers = max(3, min(reader.progress(catalog[i].listing.id), episodes))
+  spec theirs = max(3, friend_at)
+  spec talk = talk_with(friend_at, reader.survey(catalog)[i])
+
+  // Neither of them is spoiled: nothing is named that she hasn't met, nothing is said to be known
+  // that the friend hasn't reached, and no secret is left off the list.
+  claim every tag in talk.shared { tags.has(tag) and tag.from <= hers and tag.from <= theirs }
+  claim every tag in talk.secrets { tags.has(tag) and theirs < tag.from <= hers }
+  claim every tag in tags {
+    if tag.from <= hers {
+      if tag.from <= theirs { talk.shared.has(tag) } else { talk.secrets.has(tag) }
+    }
+  }
+
+  claim talk.is_friend_ahead == (theirs > hers)
+  claim if any tag in tags { theirs < tag.from <= hers } {
+    talk.next is :coming(first)
+      and theirs < first <= hers
+      and (any tag in tags { tag.from == first })
+      and every tag in tags { not (theirs < tag.from < first) }
+  } else if hers >= episodes or theirs >= episodes {
+    talk.next == :none_left
+  } else {
+    talk.next == :sealed(hers)
+  }
+
+  // She's never told that no surprises are left while the friend still has one to read.
+  claim if talk.next == :none_left {
+    every tag in tags { not (theirs < tag.from <= episodes) }
+  }
+}
+
+// Rule 1, with no exception for warnings. Rewrite the tags ahead of her in any way, and change all
+// that she has saved but this bookmark, and she gets the same answer for any friend.
+pub proof fn only_her_bookmark_matters(
+  story: Series,
+  rewrite: Series,
+  reader: Reader,
+  other: Reader,
+  friend_at: Progress,
+) {
+  spec read_to = reader.progress(story.listing.id)
+
+  require other.progress(story.listing.id) == read_to
+  require series.differ_only_later(story, rewrite, read_to, [], Set())
+
+  claim identical(
+    talk_with(friend_at, reader.survey([story])[0]),
+    talk_with(friend_at, other.survey([rewrite])[0]),
+  )
 }

@@ -5,6 +5,9 @@ import ./friend { Talk, read_entry, talk_with }
 import ./series { Glimpse }
 
 pub view FriendPanel(glimpse: Glimpse) {
+  // Asking about a friend never moves her bookmark or changes what's saved.
+  claim never uses Storage.set
+
   var typed = ""
   live entry = read_entry(@typed, glimpse.listing.episodes)
 

@@ -172,6 +172,9 @@ pub spec fn differ_only_later(
     }
 }
 
+// The whole story's tags, however late. Only a proof can ask.
+pub spec fn all_tags(story: Series) -> [Tag] { story.tags }
+
 // Whether the story has this theme, or one beneath it, by this episode. Only a proof can ask.
 pub spec fn has_by(story: Series, theme: Theme, episode: Int) -> Bool {
   any tag in story.tags { tag.from <= episode and tag.theme.implies(theme) }

@@ -169,6 +169,19 @@ async function proposeLeap() {
   field.form.requestSubmit();
 }
 
+// Runs in the page. Returns the friend's panel as it's drawn for each episode that they could be at.
+async function askAboutFriends() {
+  const field = document.querySelector("#friend-episode");
+  const panels = [];
+  for (let episode = 0; episode <= document.querySelector("[type=range]").max; episode += 1) {
+    field.value = episode;
+    field.dispatchEvent(new Event("input", { bubbles: true }));
+    await scheduler.yield(); // Waiting for a whole frame each time would take too long.
+    panels.push(document.querySelector("#friend").outerHTML);
+  }
+  return panels;
+}
+
 // Loads the page afresh as this reader, and returns her shelf.
 async function openShelf(tab, site, reader) {
   const [stances, warnings] = [reader.stances, reader.warnings].map(Object.entries);
@@ -207,7 +220,14 @@ async function tour(tab, site, reader) {
 
   // A newcomer opens every series. The others open their own, and one that they haven't begun.
   const ownPages = [...Object.keys(reader.shelf), "glass-heiress"].map((id) => `/series/${id}`);
-  for (const address of reader === newcomer ? seriesPages : ownPages) await visit(address);
+  for (const address of reader === newcomer ? seriesPages : ownPages) {
+    await visit(address);
+    if (!reader.shelf[address.replace("/series/", "")]) continue;
+    const panels = await tab.run(askAboutFriends);
+    const isKeptUp = panels[0].includes("They know") && panels.at(-1).includes("No surprises");
+    assert(isKeptUp, "The friend's panel was read before it was drawn.");
+    screens.set(`${address} with each friend`, panels.join("\n"));
+  }
   await visit("/series/glass-heiress");
   await tab.run(proposeLeap);
   await look("the question about a leap", "dialog[open]");

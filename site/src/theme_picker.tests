@@ -1,5 +1,5 @@
 import test_tabs { BrowserTab, css, open_tab, role }
-import ./browsing { saved_reader }
+import ./browsing { matches, pick, saved_reader }
 
 with test_tabs
 
@@ -102,4 +102,39 @@ test "the keyboard can still reach a chip's × and press it" {
   expect tab.is_focused("Remove: Suicide")
   tab.press(each("enter", "space", "backspace", "delete"))
   expect saved_reader(tab).warnings.keys() == [:death]
+}
+
+// What a screen reader is told beside the theme fields.
+fn lines(tab: BrowserTab) -> List<Text> {
+  tab.texts(css(".field > [role=status]")).filter(line => not line.is_empty())
+}
+
+test "a warning that she typed and left is said not to be on, until she returns" {
+  set_time_limit(120s)
+  tab = open_tab("/warnings")
+  tab.type(field, "Infidelity")
+  tab.click(css("h1"))
+  expect lines(tab) == [`"Infidelity" isn't on. Choose a theme from the list.`]
+  expect saved_reader(tab).warnings.is_empty()
+  tab.click(field)
+  expect lines(tab).is_empty()
+  pick(tab, field, "Infidelity")
+  tab.click("Find")
+  expect tab.texts(css("#matches > li:has(.warned) h3"))
+    == ["A Contract for Spring", "The Glass Heiress"]
+}
+
+test "a theme that she typed in Avoiding and left is said not to be on, unless it's just spaces" {
+  set_time_limit(120s)
+  tab = open_tab("/")
+  tab.type("Avoiding", "  ")
+  tab.press("tab")
+  expect lines(tab).is_empty()
+  tab.type("Avoiding", "Horror")
+  tab.press("tab")
+  expect lines(tab) == [`"Horror" isn't on. Choose a theme from the list.`]
+  expect matches(tab).size == 24
+  tab.click("Avoiding")
+  tab.click("Midnight Pojangmacha")
+  expect tab.address() == "/series/midnight-pojangmacha"
 }

@@ -1,5 +1,5 @@
-import test_tabs { BrowserTab, css, open_tab, role }
-import ./browsing { matches, pick, saved_reader }
+import test_tabs { BoundingBox, BrowserTab, css, open_tab, role }
+import ./browsing { matches, open_on_phone, pick, saved_reader }
 
 with test_tabs
 
@@ -137,4 +137,96 @@ test "a theme that she typed in Avoiding and left is said not to be on, unless i
   tab.click("Avoiding")
   tab.click("Midnight Pojangmacha")
   expect tab.address() == "/series/midnight-pojangmacha"
+}
+
+// The search keeps Find short, and so quick to draw.
+table Picker | label: Str                   | address: Str {
+  seek       | "Looking for"                | "/?search=hanyang"
+  avoid      | "Avoiding"                   | "/?search=hanyang"
+  warn       | "Any theme can be a warning" | "/warnings"
+}
+
+type Exit = tab_key | shift_tab | click_elsewhere | escape_and_tab
+
+fn leave(tab: BrowserTab, exit: Exit) {
+  match exit {
+    :tab_key => tab.press("tab")
+    :shift_tab => tab.press("shift+tab")
+    :click_elsewhere => tab.click(css(".shell > header"))
+    :escape_and_tab => for key in ["escape", "tab"] { tab.press(key) }
+  }
+}
+
+// What's typed, and how it's quoted. With Gore on, only its whole name isn't a false promise.
+const leftovers: List<(Text, Text?)> = [
+  ("Horror", "Horror"),
+  ("  love tri ", "love tri"),
+  ("Gore, war", "Gore, war"),
+  ("gor", "gor"),
+  ("<b>공포", "<b>공포"),
+  ("\u{3000}x\u{a0}", "x"),
+  (" gORE ", none),
+  (" \u{3000}", none),
+  ("", none),
+]
+
+test "however she leaves a field, nothing is chosen, and she's told of any text that isn't on" {
+  set_time_limit(120s)
+  picker = each(Picker.all)
+  tab = open_tab(picker.address)
+  pick(tab, picker.label, "Gore")
+  before = saved_reader(tab)
+  for (text, quoted) in leftovers {
+    var expected = List<Text>()
+    if quoted is some(words) {
+      expected.push("\"{words}\" isn't on. Choose a theme from the list.")
+    }
+
+    for exit in Exit.all {
+      tab.type(picker.label, text)
+
+      // A screen reader misses a region that's drawn along with its words.
+      expect tab.count(css(".picker-{picker.name} > [role=status]")) == 1 and lines(tab).is_empty()
+      leave(tab, exit)
+      expect (text, exit, lines(tab)) == (text, exit, expected)
+      expect saved_reader(tab) == before
+    }
+  }
+}
+
+fn places(tab: BrowserTab) -> List<BoundingBox> {
+  tab.bounding_boxes(css("main :is(a, input, select, .panel, button:not([role=option]))"))
+}
+
+test "the line's coming and going moves nothing and covers nothing, however long it is" {
+  set_time_limit(120s)
+  picker = each(Picker.all)
+  tab = open_on_phone()
+  tab.visit(picker.address)
+  for width in [390, 1280] {
+    tab.resize(width, 800)
+    for text in ["Horror", "w".repeat(60)] {
+      tab.type(picker.label, text)
+      while_typing = places(tab)
+      leave(tab, :click_elsewhere)
+      expect lines(tab).size == 1 and places(tab) == while_typing
+      expect not tab.overflows_horizontally(css("html"))
+      line = tab.bounding_box(css(".picker-{picker.name} > [role=status]"))
+      controls = tab.bounding_boxes(css("main :is(a, input, select, label, button)"))
+      expect not controls.any(control => control.overlaps(line))
+      tab.click(picker.label)
+      expect lines(tab).is_empty() and places(tab) == while_typing
+    }
+  }
+}
+
+test "each field's hint is an example that can be entered" {
+  set_time_limit(120s)
+  picker = each(Picker.all)
+  tab = open_tab(picker.address)
+  hint = tab.attribute(picker.label, "placeholder") else panic("an empty field has a hint")
+  example = hint.strip_prefix("e.g. ") else hint
+  tab.type(picker.label, example)
+  tab.press("enter")
+  expect tab.texts(css(".chip")).size == 1 and tab.is_visible("Remove: {example}")
 }

@@ -10,7 +10,7 @@ pub view Filters() {
     <ThemePicker
       id="seek"
       label="Looking for"
-      placeholder="Ghosts, food…"
+      example={:ghosts}
       chosen={@reader.themes_to(:seek)}
       on.add={library.take_stance(value, :seek)}
       on.remove={library.drop_stance(value, :seek)}
@@ -18,7 +18,7 @@ pub view Filters() {
     <ThemePicker
       id="avoid"
       label="Avoiding"
-      placeholder="Horror, gore…"
+      example={:horror}
       chosen={@reader.themes_to(:avoid)}
       on.add={library.take_stance(value, :avoid)}
       on.remove={library.drop_stance(value, :avoid)}

@@ -1,19 +1,26 @@
 // A field in which themes are picked by typing, and shown as chips.
 import text_search
+import unicode
 import widgets/combobox { MultiSelect, Option }
 import ./themes { Theme }
 
 pub view ThemePicker(
   id: HtmlName,
   label: Str,
-  placeholder: Str,
+  example: Theme,  // For the hint in the empty field.
   chosen: [Theme],
   backspace_removes: Bool = true,  // Whether Backspace in the empty field removes the last chip.
   on.add: Theme,
   on.remove: Theme,
 ) {
-  var typed = ""
-  live offered = Theme.all.filter(theme => text_search.contains(theme.label, @typed.trim()))
+  var typed = ""  // Without the spaces round it.
+  var has_focus = false
+  live offered = Theme.all.filter(theme => text_search.contains(theme.label, @typed))
+  live reminder = if @typed.is_empty() {
+    ""
+  } else {
+    "\"{@typed}\" isn't on. Choose a theme from the list."
+  }
 
   fn change(options: [Option]) {
     changed = Theme.all.filter(theme => chosen.has(theme) != options.has(option_for(theme)))
@@ -26,16 +33,25 @@ pub view ThemePicker(
     <label for={id}>{label}</label>
     <MultiSelect
       id={id}
-      placeholder={if chosen.is_empty() { placeholder }}
+      placeholder={if chosen.is_empty() { "e.g. {example.label}" }}
       no_options="No theme has that name."
       chosen={chosen.map(option_for)}
       options={@offered.map(theme => offer_of(theme, chosen))}
-      on.search={@typed = value}
+      on.search={@typed = unicode.trim(value)}
+      on.focus={@has_focus = true}
+      on.blur={@has_focus = false}
       on.change={change(value)}
       on.keydown={
         if event.key == "Backspace" and not backspace_removes { event.stop_propagation() }
       }
     />
+
+    // This is drawn even while it's empty, or a screen reader would miss it.
+    <p role="status" data-room-for={@reminder}>
+      if not @has_focus and not chosen.any(theme => theme.label.equals_no_case_ascii(@typed)) {
+        {@reminder}
+      }
+    </p>
   </div>
 }
 

@@ -148,11 +148,17 @@ table Picker | label: Str                   | address: Str {
 
 type Exit = tab_key | shift_tab | click_elsewhere | escape_and_tab
 
+fn point_at_nothing(tab: BrowserTab) { tab.point_at(css(".shell > header"), 2.0, 2.0) }
+
 fn leave(tab: BrowserTab, exit: Exit) {
   match exit {
     :tab_key => tab.press("tab")
     :shift_tab => tab.press("shift+tab")
-    :click_elsewhere => tab.click(css(".shell > header"))
+    :click_elsewhere => {
+      point_at_nothing(tab)
+      tab.pointer_down()
+      tab.pointer_up()
+    }
     :escape_and_tab => for key in ["escape", "tab"] { tab.press(key) }
   }
 }
@@ -198,6 +204,15 @@ fn places(tab: BrowserTab) -> List<BoundingBox> {
   tab.bounding_boxes(css("main :is(a, input, select, .panel, button:not([role=option]))"))
 }
 
+// The pointer is aimed first, since the test's browser may scroll to aim it.
+fn click_and_expect_no_shift(tab: BrowserTab) {
+  aimed_at = places(tab)
+  tab.pointer_down()
+  expect places(tab) == aimed_at
+  tab.pointer_up()
+  expect places(tab) == aimed_at
+}
+
 test "the line's coming and going moves nothing and covers nothing, however long it is" {
   set_time_limit(120s)
   picker = each(Picker.all)
@@ -207,15 +222,15 @@ test "the line's coming and going moves nothing and covers nothing, however long
     tab.resize(width, 800)
     for text in ["Horror", "w".repeat(60)] {
       tab.type(picker.label, text)
-      while_typing = places(tab)
-      leave(tab, :click_elsewhere)
-      expect lines(tab).size == 1 and places(tab) == while_typing
-      expect not tab.overflows_horizontally(css("html"))
+      point_at_nothing(tab)
+      click_and_expect_no_shift(tab)
+      expect lines(tab).size == 1 and not tab.overflows_horizontally(css("html"))
       line = tab.bounding_box(css(".picker-{picker.name} > [role=status]"))
       controls = tab.bounding_boxes(css("main :is(a, input, select, label, button)"))
       expect not controls.any(control => control.overlaps(line))
-      tab.click(picker.label)
-      expect lines(tab).is_empty() and places(tab) == while_typing
+      tab.hover(picker.label)
+      click_and_expect_no_shift(tab)
+      expect lines(tab).is_empty()
     }
   }
 }

@@ -47,7 +47,7 @@ view OtherWarnings() {
     <ThemePicker
       id="warn"
       label="Any theme can be a warning"
-      placeholder="Love triangle, infidelity…"
+      example={:infidelity}
       chosen={@chosen}
       backspace_removes={false}
       on.add={library.add_warning(value)}

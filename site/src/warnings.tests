@@ -1,6 +1,8 @@
 import json
 import test_tabs { BrowserTab, css, open_blank_tab, open_tab, role }
-import ./browsing { accept_samples, count_of, matches, on_card, pick, read_to, saved_reader }
+import ./browsing {
+  accept_samples, count_of, matches, on_card, pick, read_to, saved_reader, watch_for,
+}
 import ./reader { Reader }
 
 with test_tabs
@@ -193,4 +195,39 @@ test "a heads-up doesn't spread to a broader or narrower warning, or change its 
   expect not tab.is_checked("Heads-up: Deception") and not tab.is_checked("Heads-up: Infidelity")
   tab.click("Heads-up: Betrayal")
   expect saved_reader(tab) == before
+}
+
+test "hiding or avoiding Death leaves out the stories about the dead, but not a mere ghost" {
+  set_time_limit(120s)
+  tab = open_warned("/", [:death], :hide)
+  expect matches(tab).size == 14 and matches(tab)[0] == "The Ninth Tail"
+  expect matches(tab).has("Dokkaebi Realty") and not matches(tab).has("Midnight Pojangmacha")
+  tab.click("Warnings")
+  expect tab.has_text(
+    css("hgroup"),
+    "Warnings go by the tags, and a ghost alone doesn't count as Death.",
+  )
+  tab.click("Off: Death")
+  tab.click("Find")
+  pick(tab, "Avoiding", "Death")
+  expect matches(tab).size == 22
+}
+
+test "a heads-up doesn't call a story about the dead clear of Death" {
+  set_time_limit(120s)
+  tab = open_blank_tab()
+  watch_for(tab, ["Death"])
+  tab.click("Find")
+  for id in ["midnight-pojangmacha", "hanyang-dead"] {
+    expect on_card(tab, id, ".warned") == ["Death from episode 1, and it may recur"]
+  }
+
+  tab.click("Only if the free episodes are clear")
+  expect matches(tab).size == 21
+  tab.click("3 left out, and why")
+  expect tab.texts(css("#left-out dt"))
+    == ["Midnight Pojangmacha", "My Landlord Is a Cat", "The Dead of Hanyang"]
+  read_to(tab, "hanyang-dead", 70)
+  tab.click("My shelf")
+  expect on_card(tab, "hanyang-dead", ".warned") == ["Death coming by episode 80"]
 }

@@ -1,6 +1,7 @@
 // The made-up catalog. Reading this file will spoil every series in it.
 //
 // A blurb is shown to everyone, so it keeps to the opening episodes, and may not foreshadow.
+// A story about the dead is tagged with Death, but a ghost alone doesn't count.
 import ./series { Episode, Listing, Series, Tag }
 import ./themes { Theme }
 
@@ -22,7 +23,7 @@ const everything: List<Series> = [
       free_episodes: 20,
     },
     [
-      (:food, 1), (:ghosts, 1), (:workplace, 2), (:found_family, 9),
+      (:food, 1), (:ghosts, 1), (:death, 1), (:workplace, 2), (:found_family, 9),
       (:mystery, 24), (:dementia, 41), (:secret_identity, 63),
     ],
   ),
@@ -257,7 +258,7 @@ const everything: List<Series> = [
       free_episodes: 11,
     },
     [
-      (:zombies, 1), (:joseon, 1), (:gore, 2), (:survival, 2),
+      (:zombies, 1), (:joseon, 1), (:death, 1), (:gore, 2), (:survival, 2),
       (:court_intrigue, 18), (:conspiracy, 39), (:betrayal, 55), (:death_of_a_lead, 74),
     ],
   ),

@@ -5,7 +5,7 @@ with test_tabs
 
 test "each theme that's sought narrows the matches, and the counts follow" {
   tab = open_tab("/")
-  expect count_of(tab, "fantasy") == "10" and count_of(tab, "death") == "0"
+  expect count_of(tab, "fantasy") == "10" and count_of(tab, "death") == "2"
   pick(tab, "Looking for", "Food")
   expect tab.is_visible("5 series for you") and count_of(tab, "fantasy") == "2"
   tab.click("Look for Fantasy")
@@ -26,7 +26,7 @@ test "avoiding a twist that she hasn't reached changes no list and no count" {
   tab = open_tab("/")
   before = (matches(tab), tab.texts(css(".count")))
   pick(tab, "Avoiding", "Betrayal")
-  tab.click("Avoid Death")
+  tab.click("Avoid Abuse")
   expect tab.count(css(".picker-avoid .chip")) == 2
   expect (matches(tab), tab.texts(css(".count"))) == before
 }
@@ -87,7 +87,7 @@ test "a field with one chip has one line, even for the longest name" {
 
 const only_clear = "Only if the free episodes are clear"
 
-test "asking for clear free episodes leaves out five series, until the filters are cleared" {
+test "asking for clear free episodes leaves out six series, until the filters are cleared" {
   set_time_limit(120s)
   families: List<Str> = ["Violence", "Death", "Abuse", "Illness"]
   tab = open_blank_tab()
@@ -95,12 +95,12 @@ test "asking for clear free episodes leaves out five series, until the filters a
   tab.click("Find")
   expect matches(tab).size == 24 and count_of(tab, "comedy") == "9"
   tab.click(only_clear)
-  expect matches(tab).size == 19 and count_of(tab, "comedy") == "7"
+  expect matches(tab).size == 18 and count_of(tab, "comedy") == "7"
   tab.reload()
-  expect matches(tab).size == 19 and tab.is_checked(only_clear)
-  tab.click("5 left out, and why")
+  expect matches(tab).size == 18 and tab.is_checked(only_clear)
+  tab.click("6 left out, and why")
   reasons = [
-    ("rank-f-janitor", "Violence"), ("hanyang-dead", "Violence"),
+    ("rank-f-janitor", "Violence"), ("hanyang-dead", "Violence"), ("midnight-pojangmacha", "Death"),
     ("encore", "Abuse"), ("ten-ring", "Abuse"), ("cat-landlord", "Death"),
   ]
   for (id, theme) in reasons {
@@ -108,8 +108,7 @@ test "asking for clear free episodes leaves out five series, until the filters a
   }
 
   tab.click("Haenyeo Summer")
-  expect tab.texts(css("#similar h3"))
-    == ["Midnight Pojangmacha", "The King's Taster", "Kimchi in Orbit"]
+  expect tab.texts(css("#similar h3")) == ["The King's Taster", "Kimchi in Orbit", "Tower Delivery"]
   tab.click("Find")
   tab.click("Clear filters")
   expect matches(tab).size == 24 and not tab.is_checked(only_clear)
@@ -123,10 +122,10 @@ test "hiding comes before the filter for clear free episodes, which goes with he
   watch_for(warnings, ["Death"])
   tab = open_tab("/")
   tab.click(only_clear)
-  expect matches(tab).size == 23
+  expect matches(tab).size == 21
   warnings.click("Hide: Death")
-  expect warnings.is_checked("Heads-up: Death") and matches(tab).size == 15
-  tab.click("9 left out, and why")
+  expect warnings.is_checked("Heads-up: Death") and matches(tab).size == 14
+  tab.click("10 left out, and why")
   expect on_card(tab, "cat-landlord", "dd")
     == ["Your warning for Death applies somewhere in the run"]
   tab.click(css("#left-out a", text: "Plum Blossom Blade"))

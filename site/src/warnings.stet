@@ -19,7 +19,8 @@ view Warnings() at "/warnings" in Layout {
         <b>"Flag"</b>
         " marks those series, and "
         <b>"Hide"</b>
-        " keeps them out of your recommendations."
+        " keeps them out of your recommendations. "
+        "Warnings go by the tags, and a ghost alone doesn't count as Death."
       </p>
       <p>
         "A warning's "

@@ -27,11 +27,11 @@ test "a flag names only the theme that she asked about, and moves nothing" {
   before = matches(tab)
   tab.click("Warnings")
   tab.click("Flag: Death")
-  expect tab.texts(css("[data-warning=death] small")) == ["In 9 series"]
+  expect tab.texts(css("[data-warning=death] small")) == ["In 10 series"]
   expect tab.texts(css("[data-warning=animal_death] small")) == ["Covered by Death"]
   tab.click("Find")
-  expect matches(tab) == before and count_of(tab, "death") == "0"
-  expect tab.texts(css(".warned")) == List.filled(9, "Death, somewhere in the run")
+  expect matches(tab) == before and count_of(tab, "death") == "2"
+  expect tab.texts(css(".warned")) == List.filled(10, "Death, somewhere in the run")
   tab.click("My Landlord Is a Cat")
   expect tab.is_visible("Death, somewhere in the run") and not tab.screen().contains("Animal")
 }

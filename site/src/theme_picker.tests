@@ -245,3 +245,37 @@ test "each field's hint is an example that can be entered" {
   tab.press("enter")
   expect tab.texts(css(".chip")).size == 1 and tab.is_visible("Remove: {example}")
 }
+
+test "Enter in an empty field chooses nothing" {
+  set_time_limit(120s)
+  picker = each(Picker.all)
+  tab = open_tab(picker.address)
+  tab.click(picker.label)
+  tab.press("enter")
+  expect tab.texts(css(".chip")) == []
+}
+
+test "Enter after an erased typo, or after a theme's name, turns on no other warning" {
+  set_time_limit(120s)
+  tab = open_tab("/warnings")
+  tab.type(field, "x")
+  for key in ["backspace", "enter"] { tab.press(key) }
+  expect saved_reader(tab).warnings.keys() == []
+  tab.type(field, "Death")
+  for _ in 0..2 { tab.press("enter") }
+  expect saved_reader(tab).warnings.keys() == [:death]
+}
+
+test "the arrow keys and Enter still choose a theme in an empty field" {
+  set_time_limit(120s)
+  tab = open_tab("/")
+  tab.click("Avoiding")
+  for _ in Theme.all {
+    if tab.texts(css("[role=option][aria-selected=true]")) == ["Fantasy"] { break }
+    tab.press("down")
+  }
+
+  tab.press("enter")
+  expect saved_reader(tab).stances.keys() == [:fantasy]
+  expect saved_reader(tab).themes_to(:avoid) == [:fantasy]
+}

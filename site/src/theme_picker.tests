@@ -279,3 +279,40 @@ test "the arrow keys and Enter still choose a theme in an empty field" {
   expect saved_reader(tab).stances.keys() == [:fantasy]
   expect saved_reader(tab).themes_to(:avoid) == [:fantasy]
 }
+
+// What she can do in a field without naming a theme.
+type Fidget = click | erase_a_name | spaces | hover | escape | leave_and_return | down | up
+
+// Returns whether she has now moved to a theme with the arrow keys.
+fn fidget(tab: BrowserTab, step: Fidget, had_moved: Bool) -> Bool {
+  match step {
+    :click => tab.click(field)
+    :erase_a_name => {
+      tab.type(field, "War")
+      for _ in 0..3 { tab.press("backspace") }
+    }
+    :spaces => tab.type(field, " \u{3000}")
+    :hover => if tab.is_visible(role(:option, "Fantasy")) { tab.hover(role(:option, "Fantasy")) }
+    :escape | :down | :up => tab.press_in(field, step.name)
+    :leave_and_return => {
+      tab.press_in(field, "tab")
+      tab.click(field)
+    }
+  }
+
+  step is :down | :up or (had_moved and step is :click | :hover)
+}
+
+test "with no text, Enter turns on only a warning that she has moved to with the arrow keys" {
+  set_time_limit(120s)
+  tab = open_tab("/warnings")
+  first = each(Fidget.all)
+  for second in Fidget.all {
+    has_moved = fidget(tab, second, fidget(tab, first, false))
+    marked = tab.texts(css("[role=option][aria-selected=true]"))
+    tab.press_in(field, "enter")
+    expected = Theme.all.filter(theme => has_moved and marked.has(theme.label))
+    expect (second, saved_reader(tab).warnings.keys()) == (second, expected)
+    tab.store(:local, "reader", none)
+  }
+}

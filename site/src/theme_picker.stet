@@ -15,7 +15,6 @@ pub view ThemePicker(
 ) {
   var typed = ""  // Without the spaces round it.
   var has_focus = false
-  live offered = Theme.all.filter(theme => text_search.contains(theme.label, @typed))
   live reminder = if @typed.is_empty() {
     ""
   } else {
@@ -36,7 +35,7 @@ pub view ThemePicker(
       placeholder={if chosen.is_empty() { "e.g. {example.label}" }}
       no_options="No theme has that name."
       chosen={chosen.map(option_for)}
-      options={@offered.map(theme => offer_of(theme, chosen))}
+      options={offers_for(@typed, chosen)}
       on.search={@typed = unicode.trim(value)}
       on.focus={@has_focus = true}
       on.blur={@has_focus = false}
@@ -56,6 +55,18 @@ pub view ThemePicker(
 }
 
 fn option_for(theme: Theme) -> Option { Option { value: theme.name, label: theme.label } }
+
+// Enter takes the first option until she moves to another. So with nothing typed, the first is a
+// prompt, and picking that does nothing.
+fn offers_for(typed: Str, chosen: [Theme]) -> List<Option> {
+  fitting = Theme.all.filter(theme => text_search.contains(theme.label, typed))
+  offers = fitting.map(theme => offer_of(theme, chosen))
+  if typed.is_empty() {
+    [Option { value: "no theme", label: "Choose a theme…" }] + offers
+  } else {
+    offers
+  }
+}
 
 // MultiSelect leaves a chosen theme out of its list, where Enter would then take the next one, such
 // as "Death of a lead" for "Death". So a stand-in keeps its place, and picking that does nothing.

@@ -272,3 +272,41 @@ test "a filter for clear free episodes that can't be read is off, and her heads-
   expect notices(tab) == [partly_read] and not tab.is_checked(only_clear)
   expect matches(tab).size == 24
 }
+
+const hiding_suicide = `{"shelf":{"encore":{"episode":30,"opinion":"loved"}},"stances":[],"warnings":[["suicide","hide"]],"heads_ups":[],"min_free":0,"only_clear":false}`
+
+test "she's told if a wrong letter has lost her warnings, and her next change keeps the text" {
+  set_time_limit(120s)
+  text = hiding_suicide.replace("warnings", "warnimgs")
+  tab = open_with(text, "/")
+  expect notices(tab) == [partly_read] and matches(tab).size == 24
+  tab.click("My shelf")
+  expect tab.texts(css("article h2")) == ["Encore, Again"]
+  expect tab.is_visible("I finished episode 31")
+  expect tab.texts(css("article [aria-pressed=true]")) == ["Love it"]
+  tab.click("Warnings")
+  tab.click("Flag: Abuse")
+  expect notices(tab).is_empty() and tab.stored(:local, "reader.unread") == text
+  expect saved_reader(tab).warnings.keys() == [:abuse]
+}
+
+test "she's told if a wrong letter has lost her shelf or an opinion, and the rest is kept" {
+  set_time_limit(120s)
+  (right, wrong, episode) = each(("shelf", "shelg", 0), ("opinion", "opinon", 30))
+  text = hiding_suicide.replace(right, wrong)
+  tab = open_with(text, "/warnings")
+  expect notices(tab) == [partly_read] and tab.attribute("Hide: Suicide", "aria-pressed") == "true"
+  tab.click("Flag: Abuse")
+  expect notices(tab).is_empty() and tab.stored(:local, "reader.unread") == text
+  kept = saved_reader(tab)
+  expect kept.progress("encore") == episode and kept.opinion("encore") != :loved
+}
+
+test "a save that merely lacks a part isn't damaged" {
+  set_time_limit(120s)
+  older = hiding_suicide.replace(`"heads_ups":[],`, "").replace(`,"only_clear":false`, "")
+  tab = open_with(each(older, older.replace(`,"opinion":"loved"`, "")), "/")
+  expect notices(tab).is_empty() and matches(tab).size == 22
+  tab.click("Avoid Death")
+  expect tab.stored(:local, "reader.unread") is none
+}

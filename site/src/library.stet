@@ -3,11 +3,10 @@
 //
 // A change is made to the newest saved Reader, which this tab may not have drawn yet. So each says
 // what she asked for, and none is a toggle.
-import json
 import storage
 import ./catalog
 import ./reader { Bookmark, Opinion, Reader, Response, Stance }
-import ./salvage { salvage }
+import ./salvage { read_whole, salvage }
 import ./series { Episode, Progress }
 import ./themes { Theme }
 
@@ -16,7 +15,7 @@ const key = "reader"
 live saved = storage.slot(key, Reader {}, from_text: salvage)
 
 // The same text, read whole or not at all. It's never written, and only tells of damage.
-live intact = storage.slot(key, Reader {})
+live intact = storage.slot(key, Reader {}, from_text: read_whole)
 
 pub live reader = @saved.value
 pub live is_unreadable = @saved.is_unreadable
@@ -29,7 +28,7 @@ type TooFar {}
 fn change<R: Owned, E>(make_change: pure fn(edit Reader) -> R fails E) -> R fails E {
   replaced = Storage.get(:local, key)
   answer = @saved.change(make_change)
-  if replaced is some(text) and json.try_decode<Reader>(text) is none {
+  if replaced is some(text) and read_whole(text) is none {
     _ = Storage.set(:local, "{key}.unread", text)
   }
 

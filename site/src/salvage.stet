@@ -3,6 +3,9 @@ import json
 import ./reader { Bookmark, Reader, Response, Stance }
 import ./themes { Theme }
 
+// Returns none if the save is damaged.
+pub fn read_whole(text: Str) -> Reader? { json.try_decode<Reader>(text) }
+
 // Returns none if nothing can be read.
 pub fn salvage(text: Str) -> Reader? {
   if json.try_decode<Reader>(text) is some(whole) { return whole }

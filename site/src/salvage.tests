@@ -83,3 +83,30 @@ test "a heads-up doesn't outlast its own warning, or turn it on" {
   kept = salvage("\{\"warnings\":[{death}[\"war\",\"hide\"]],\"heads_ups\":[\"death\",\"war\"]}")
   expect kept.map(it => (it.warnings.keys(), it.heads_ups.keys())) == ([:war], [:war])
 }
+
+test "whichever character of a save is wrong or missing, it's damaged or nothing in it is lost" (
+  reader: Reader,
+) {
+  written = json.encode(reader).into_bytes()
+  for at in 0..written.size {
+    for slip in ["q", ""] {
+      text = copy (concat([written[..at], slip, written[at + 1..]]).utf8() else continue)
+      if read_whole(text) is none { continue }
+      kept = salvage(text) else panic("a whole save can be read")
+      expect json.sort_keys(json.encode(kept)) == json.sort_keys(text)
+    }
+  }
+}
+
+test "what the page writes isn't damaged, until a name is added at its top or in a bookmark" (
+  reader: Reader,
+  name: Text,
+) {
+  written = json.encode(reader)
+  expect read_whole(written) == reader
+  stray = "{json.quote(name + "?")}:1,"
+  for opening in [`"shelf":{`, `"episode":`] {
+    if opening == `"episode":` and reader.shelf.is_empty() { continue }
+    expect read_whole(written.replace(opening, stray + opening)) is none
+  }
+}

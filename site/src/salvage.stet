@@ -3,12 +3,15 @@ import json
 import ./reader { Bookmark, Reader, Response, Stance }
 import ./themes { Theme }
 
-// Returns none if the save is damaged.
-pub fn read_whole(text: Str) -> Reader? { json.try_decode<Reader>(text) }
+// Returns none if the save is damaged, as it is if it has a name that the page never writes.
+pub fn read_whole(text: Str) -> Reader? {
+  json.decode_strict<Reader>(text) catch _ { return none }
+}
 
 // Returns none if nothing can be read.
 pub fn salvage(text: Str) -> Reader? {
-  if json.try_decode<Reader>(text) is some(whole) { return whole }
+  // This skips a name that it doesn't know, and makes no guess at what was meant.
+  if json.try_decode<Reader>(text) is some(known) { return known }
 
   options = json.Options { allow_duplicates: true, keep_deeper_raw: true }
   save = json.parse_with(text, options) catch _ { return none }

@@ -77,6 +77,11 @@ export async function withTab(profile, use) {
         return send("Emulation.setDeviceMetricsOverride", size, sessionId);
       },
 
+      addTouchScreen: () => send("Emulation.setTouchEmulationEnabled", { enabled: true }, sessionId),
+
+      // The browser's own setting, which a media query's rem follows too.
+      setFontSize: (standard) => send("Page.setFontSizes", { fontSizes: { standard } }, sessionId),
+
       // The function runs in the page, so it can use only its arguments.
       async run(inPage, ...args) {
         const expression = `(${inPage})(...${JSON.stringify(args)})`;

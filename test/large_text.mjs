@@ -12,6 +12,20 @@ const atTwenty = {
   heads_ups: ["death"],
 };
 
+// She has the longest names, numbers and lines, and a save that gets the notice of damage.
+const crowded = {
+  shelf: {
+    "midnight-pojangmacha": { episode: 86 },
+    "plum-blossom-blade": { episode: 139, opinion: "loved" },
+    "villainess-audit": { episode: 3, opinion: "dropped" },
+  },
+  stances: [["supernatural", "seek"], ["comedy", "seek"], ["enemies_to_lovers", "avoid"]],
+  warnings: [["terminal_illness", "hide"], ["violence", "flag"], ["enemies_to_lovers", "flag"]],
+  heads_ups: ["violence", "enemies_to_lovers"],
+  min_free: 10,
+  stray: true,
+};
+
 // Runs in the page. Waits until something matches, and has stopped moving.
 async function waitFor(selector) {
   const deadline = Date.now() + 60_000;
@@ -38,6 +52,60 @@ function scrollsSideways() {
   return document.documentElement.scrollWidth > document.documentElement.clientWidth;
 }
 
+// Runs in the page. Lists the words and controls in `scope` that are cut off, spill out of their
+// box or can't be pressed.
+function faultsIn(scope) {
+  const root = document.querySelector(scope);
+  const faults = new Set();
+  const nameOf = (element) => element.ariaLabel || element.textContent || element.id;
+  const isDrawn = (element) => element.checkVisibility({ visibilityProperty: true });
+  const fits = (inner, outer) => outer.left - 1 <= inner.left && inner.right <= outer.right + 1;
+
+  function expectWhole(box, holder, name) {
+    for (let outer = holder; outer; outer = outer.parentElement) {
+      const isBox = !["inline", "contents"].includes(getComputedStyle(outer).display);
+      if (isBox && !fits(box, outer.getBoundingClientRect())) faults.add(`"${name}" doesn't fit`);
+      if (outer.matches(":popover-open, dialog")) outer = document.body; // It floats over the rest.
+    }
+  }
+
+  const texts = document.createTreeWalker(root, NodeFilter.SHOW_TEXT);
+  while (texts.nextNode()) {
+    const { data, parentElement } = texts.currentNode;
+    if (!isDrawn(parentElement) || parentElement.closest(`[style*="clip-path"]`)) continue;
+    const range = new Range();
+    range.selectNode(texts.currentNode);
+    for (const box of range.getClientRects()) expectWhole(box, parentElement, data);
+  }
+
+  const controls = [...root.querySelectorAll("button, a, summary, select, input")].filter(isDrawn);
+  if (controls.length === 0) faults.add("there are no controls");
+  for (const control of controls) {
+    const panel = control.closest(".panel, dialog, :popover-open") ?? document.body;
+    expectWhole(control.getBoundingClientRect(), panel, nameOf(control));
+    control.scrollIntoView({ block: "center", behavior: "instant" });
+    const { x, y, width, height } = control.getClientRects()[0];
+    const isOnTop = control.contains(document.elementFromPoint(x + width / 2, y + height / 2));
+    const isTooNarrow = width < (control.matches("[type=range]") ? 80 : 12);
+    if (isTooNarrow || !(isOnTop || control.disabled)) faults.add(`"${nameOf(control)}" can't be pressed`);
+  }
+  return [...faults];
+}
+
+// Runs in the page, and returns whether there was anything to click.
+function clickAll(selector) {
+  const targets = [...document.querySelectorAll(selector)].reverse();
+  for (const target of targets) target.click();
+  return targets.length > 0;
+}
+
+// Runs in the page.
+function type(selector, text) {
+  const field = document.querySelector(selector);
+  field.value = text;
+  field.dispatchEvent(new Event("input", { bubbles: true }));
+}
+
 async function open(tab, reader, address) {
   await tab.run((text) => localStorage.setItem("reader", text), JSON.stringify(reader));
   await tab.visit(site + address);
@@ -55,6 +123,56 @@ async function checkShelf(tab, size) {
   }
 }
 
+// Returns what's wrong on each screen, with each of its folds, lists and questions open in turn.
+async function tour(tab) {
+  const faults = [];
+  const look = async (name, awaited, scope = "body") => {
+    await tab.run(waitFor, awaited);
+    if (await tab.run(scrollsSideways)) faults.push(`${name}: it scrolls sideways`);
+    faults.push(...(await tab.run(faultsIn, scope)).map((fault) => `${name}: ${fault}`));
+  };
+
+  for (const [who, reader] of Object.entries({ newcomer: {}, crowded })) {
+    for (const address of ["/", "/series/plum-blossom-blade", "/warnings", "/shelf"]) {
+      await open(tab, reader, address);
+      await tab.run(clickAll, "summary");
+      await look(`${address} (${who})`, "main");
+    }
+  }
+  await tab.run(clickAll, "article:first-of-type [aria-label^=Remove]");
+  await look("Undo", ".toast button", ".toast");
+
+  await open(tab, {}, "/shelf");
+  await tab.run(clickAll, ".empty button");
+  await look("the samples' question", "dialog[open]", "dialog[open]");
+
+  await open(tab, crowded, "/series/midnight-pojangmacha");
+  await tab.run(type, "#friend-episode", "8");
+  await look("a friend's lines", "#friend li");
+
+  await open(tab, atTwenty, "/series/royal-taster");
+  await tab.run(type, "#episode", "94");
+  await tab.run(waitFor, "form button:enabled");
+  await tab.run(clickAll, "form button");
+  await look("a leap's question", "dialog[open]", "dialog[open]");
+
+  await open(tab, crowded, "/warnings");
+  await tab.run(clickAll, "#warn");
+  await look("the themes offered", "[role=option]", ":has(> [role=listbox])");
+
+  await open(tab, {}, "/nowhere");
+  await look("/nowhere", "main");
+
+  await tab.resize(390, 8000); // The tree draws only the rows that fit.
+  await open(tab, crowded, "/");
+  await tab.run(clickAll, ".unfold");
+  do await tab.run(waitFor, "[role=treeitem]");
+  while (await tab.run(clickAll, "[role=treeitem][aria-expanded=false]"));
+  await look("the tree of themes", "[data-theme=addiction]", "aside");
+  await tab.resize(390, 800);
+  return faults;
+}
+
 const site = await serve(process.env.SITE);
 const profile = fs.mkdtempSync(`${os.tmpdir()}/large-text-`);
 process.on("exit", () => fs.rmSync(profile, { recursive: true, force: true, maxRetries: 10 }));
@@ -62,8 +180,10 @@ await withTab(profile, async (tab) => {
   await tab.addTouchScreen();
   await tab.resize(390, 800);
   await tab.visit(`${site}/icon.svg`); // Storage can only be set from the site itself.
-  for (const size of [24, 32]) {
+  for (const size of [16, 20, 24, 28, 32]) {
     await tab.setFontSize(size);
+    const faults = await tour(tab);
+    assert(faults.length === 0, `At ${size}px:\n${faults.join("\n")}`);
     await checkShelf(tab, size);
   }
 });

@@ -59,3 +59,17 @@ h1, h2, h3 { font-weight: 800; letter-spacing: -0.02em }
 .page { display: grid; grid-template-columns: minmax(0, 1fr); gap: 1.25rem; max-width: 66rem; margin-inline: auto }
 .page h1 { margin: 0; font-size: clamp(1.6rem, 3vw, 2.2rem); line-height: 1.1 }
 .page > hgroup p { max-width: 44rem; margin-top: 0.5rem; font-size: 1rem }
+
+/* With large text a phone is under 21rem wide. Side margins then stop growing with the text, and what
+   was side by side is stacked or wraps, here and in each part's own styles. */
+@media (width < 21rem) {
+  :root { --gutter: 12px }
+  .shell > header, .shell > main { padding-inline: var(--gutter) }
+  h1, h2, h3 { overflow-wrap: anywhere }
+  button:where(:not(.link)), .button { max-width: 100%; padding-inline: var(--gutter); white-space: normal; text-wrap: balance }
+  .empty, dialog, .toast { padding-inline: var(--gutter) }
+  dialog { width: auto; max-width: none; margin-inline: var(--gutter) }
+  .segmented, .toast { flex-wrap: wrap }
+  .toast > span { flex-basis: 100% }
+  .segmented > button { flex: 1 0 auto }
+}

@@ -60,6 +60,7 @@ function faultsIn(scope) {
   const nameOf = (element) => element.ariaLabel || element.textContent || element.id;
   const isDrawn = (element) => element.checkVisibility({ visibilityProperty: true });
   const fits = (inner, outer) => outer.left - 1 <= inner.left && inner.right <= outer.right + 1;
+  const fitsDown = (inner, outer) => outer.top - 1 <= inner.top && inner.bottom <= outer.bottom + 1;
 
   function expectWhole(box, holder, name) {
     for (let outer = holder; outer; outer = outer.parentElement) {
@@ -72,10 +73,13 @@ function faultsIn(scope) {
   const texts = document.createTreeWalker(root, NodeFilter.SHOW_TEXT);
   while (texts.nextNode()) {
     const { data, parentElement } = texts.currentNode;
-    if (!isDrawn(parentElement) || parentElement.closest(`[style*="clip-path"]`)) continue;
+    const isForScreenReaders = parentElement.closest(`[style*="clip-path"]`);
+    if (data === "" || isForScreenReaders || !isDrawn(parentElement)) continue;
     const range = new Range();
     range.selectNode(texts.currentNode);
     for (const box of range.getClientRects()) expectWhole(box, parentElement, data);
+    const button = parentElement.closest("button")?.getBoundingClientRect();
+    if (button && !fitsDown(range.getBoundingClientRect(), button)) faults.add(`"${data}" is too tall`);
   }
 
   const controls = [...root.querySelectorAll("button, a, summary, select, input")].filter(isDrawn);
@@ -86,6 +90,8 @@ function faultsIn(scope) {
     control.scrollIntoView({ block: "center", behavior: "instant" });
     const { x, y, width, height } = control.getClientRects()[0];
     const isOnTop = control.contains(document.elementFromPoint(x + width / 2, y + height / 2));
+    const row = control.closest("[role=treeitem]")?.getBoundingClientRect();
+    if (row && !fitsDown(control.getBoundingClientRect(), row)) faults.add(`"${nameOf(control)}" is too tall`);
     const isTooNarrow = width < (control.matches("[type=range]") ? 80 : 12);
     if (isTooNarrow || !(isOnTop || control.disabled)) faults.add(`"${nameOf(control)}" can't be pressed`);
   }

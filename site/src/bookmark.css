@@ -2,3 +2,8 @@ form { display: grid; gap: 0.35rem }
 label { font-size: 0.875rem; font-weight: 700 }
 .entry { display: grid; grid-template-columns: minmax(0, 1fr) 3.6rem auto; gap: 0.5rem; align-items: center }
 .entry input { width: 100%; min-width: 0; text-align: center }
+
+@media (width < 21rem) {
+  .entry { grid-template-columns: 3.6rem minmax(0, 1fr) }
+  .entry [type=range] { grid-column: 1 / -1 }
+}

@@ -38,13 +38,18 @@ h3 a::after { content: ""; position: absolute; inset: 0; z-index: 1 }
 .panel:hover { translate: -2px -2px; box-shadow: 5px 5px 0 var(--ink) }
 .panel:has(a:focus-visible) { outline: 3px solid var(--primary); outline-offset: 2px }
 
-/* On a phone the cover is small and sits beside the title, so that two whole cards fit. */
-@media (width < 35rem) {
+/* On a phone the cover is small and sits beside the title, so that two whole cards fit. Large text
+   leaves no room for that. */
+@media (20rem <= width < 35rem) {
   .cards { gap: 0.75rem }
-  .panel { display: grid; grid-template-columns: 7.5rem minmax(0, 1fr); gap: 0.4rem 0.75rem; padding: 0.7rem }
+  .panel { display: grid; grid-template-columns: min(7.5rem, 120px) minmax(0, 1fr); gap: 0.4rem 0.75rem; padding: 0.7rem }
   .panel > .art { grid-row: span 2; border-radius: 8px }
   .body { display: contents }
   .body > :global(*) { grid-column: 1 / -1 }
   .body > :is(hgroup, .free) { grid-column: 2 }
   .free { position: static; place-self: start }
+}
+
+@media (width < 21rem) {
+  .body { padding-inline: var(--gutter) }
 }

@@ -21,3 +21,8 @@ input[type=range] { width: 100%; height: 2.2rem; margin: 0 }
 @media (width < 35rem) {
   .filters { grid-template-columns: minmax(0, 1fr) }
 }
+
+@media (width < 21rem) {
+  .filters { padding-inline: var(--gutter) }
+  .free { grid-template-columns: minmax(0, 1fr); gap: 0 }
+}

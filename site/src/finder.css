@@ -9,7 +9,7 @@ aside p { margin: 0.1rem 0.5rem 0.5rem; color: var(--muted-foreground); font-siz
 .results > header { display: flex; flex-wrap: wrap; align-items: center; gap: 0.5rem }
 .results > header input { flex: 2 1 8rem; width: 0 }
 .results > header select { width: auto }
-.total { display: flex; flex: 5 0 16rem; align-items: baseline; gap: 0.75rem }
+.total { display: flex; flex: 5 0 min(16rem, 100%); align-items: baseline; gap: 0 0.75rem }
 .total h2 { margin: 0; font-size: 1.4rem }
 .near { margin: 1rem 0 0; font-size: 1.2rem }
 
@@ -18,4 +18,8 @@ aside p { margin: 0.1rem 0.5rem 0.5rem; color: var(--muted-foreground); font-siz
   aside { position: static; max-height: none; padding: 0.25rem }
   aside h2, aside:not(.open) .folded { display: none }
   .unfold { display: flex; justify-content: space-between; width: 100%; font-weight: 700 }
+}
+
+@media (width < 21rem) {
+  .total { flex-wrap: wrap }
 }

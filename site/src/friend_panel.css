@@ -17,3 +17,8 @@ li :global(svg) { flex: none; margin-top: 0.2em; color: var(--muted-foreground) 
   section { grid-template-columns: minmax(0, 1fr) }
   p, ul { margin-top: 0.75rem }
 }
+
+@media (width < 21rem) {
+  section { padding-inline: var(--gutter) }
+  .entry { grid-template-columns: minmax(0, 1fr) }
+}

@@ -37,3 +37,8 @@ dl { display: block; margin: 0 }
 dl > div { display: flex; flex-wrap: wrap; gap: 0 1rem; padding-block: 0.45rem; border-top: 1px solid var(--border) }
 dt { flex: 0 0 16rem; color: var(--foreground); font-weight: 600 }
 dd { margin: 0; color: var(--muted-foreground) }
+
+@media (width < 21rem) {
+  details { padding-inline: var(--gutter) }
+  dt { flex-basis: 100% }
+}

@@ -18,3 +18,8 @@ section { display: grid; gap: 1rem; align-content: start; padding: 1.1rem 1.25re
   header, .below { grid-template-columns: minmax(0, 1fr) }
   .about { padding-inline: 1.25rem }
 }
+
+@media (width < 21rem) {
+  .about, section { padding-inline: var(--gutter) }
+  dl { flex-wrap: wrap; gap: 0.5rem 1.25rem }
+}

@@ -15,3 +15,7 @@ progress { width: 100% }
   article { grid-template-columns: minmax(0, 1fr); width: 100%; max-width: 28rem }
   .controls { padding-top: 0 }
 }
+
+@media (width < 21rem) {
+  .about, .controls { padding-inline: var(--gutter) }
+}

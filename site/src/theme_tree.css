@@ -2,11 +2,12 @@
 .name.absent { color: var(--muted-foreground); font-weight: 400 }
 .name.sought { color: var(--seek); font-weight: 800 }
 .name.avoided { color: var(--avoid); text-decoration: line-through }
-.count { margin-inline-start: 0.2rem; color: var(--muted-foreground); font-size: 0.75rem }
+.count { margin-inline-start: 0.2rem; color: var(--muted-foreground); font-size: min(0.75rem, 12px) }
 
+/* The tree's rows don't grow with large text, so a button that did would cover the next row's. */
 button {
-  width: 1.6rem;
-  height: 1.6rem;
+  width: min(1.6rem, 26px);
+  height: min(1.6rem, 26px);
   min-height: 0;
   padding: 0;
   border: 0;

@@ -12,3 +12,9 @@ small { color: var(--muted-foreground) }
 
 .heads-up { grid-column: 2; margin: 0; padding-bottom: 0.5rem; font-size: 0.875rem }
 .on[aria-pressed=true] { color: #221c33; background: var(--highlight) }
+
+@media (width < 21rem) {
+  section { padding-inline: var(--gutter) }
+  .setting { grid-template: auto / minmax(0, 1fr); padding-bottom: 0.5rem }
+  .heads-up { grid-column: 1; padding-block: 0.5rem 0 }
+}

@@ -34,3 +34,9 @@ label span { grid-area: 1 / 1; white-space: nowrap }
 /* The thumb lines up with the edge of the seal. */
 input { grid-area: 1 / 2; width: calc(100% + 0.5rem); max-width: none; margin: 0 }
 .demo .compact { --names: 6rem; --row-height: 1.4rem; --parents: none; min-height: 7.6rem }
+
+@media (width < 21rem) {
+  .welcome, .demo { padding-inline: var(--gutter) }
+  label { grid-template-columns: minmax(0, 1fr) }
+  input { grid-area: auto; width: 100% }
+}

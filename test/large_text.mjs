@@ -44,7 +44,8 @@ function buttonsInCard() {
     const box = button.getBoundingClientRect();
     return box.right <= card.right && button.scrollWidth <= button.clientWidth;
   };
-  return [...document.querySelectorAll("article button")].filter(isInside).map((it) => it.innerText);
+  const buttons = [...document.querySelectorAll("article button")];
+  return buttons.filter(isInside).map((button) => button.innerText);
 }
 
 // Runs in the page.
@@ -57,10 +58,14 @@ function scrollsSideways() {
 function faultsIn(scope) {
   const root = document.querySelector(scope);
   const faults = new Set();
-  const nameOf = (element) => element.ariaLabel || element.textContent || element.id;
   const isDrawn = (element) => element.checkVisibility({ visibilityProperty: true });
   const fits = (inner, outer) => outer.left - 1 <= inner.left && inner.right <= outer.right + 1;
-  const fitsDown = (inner, outer) => outer.top - 1 <= inner.top && inner.bottom <= outer.bottom + 1;
+
+  function expectNoTaller(inner, holder, name) {
+    if (!holder) return;
+    const [{ top, bottom }, outer] = [inner, holder].map((it) => it.getBoundingClientRect());
+    if (top < outer.top - 1 || bottom > outer.bottom + 1) faults.add(`"${name}" is too tall`);
+  }
 
   function expectWhole(box, holder, name) {
     for (let outer = holder; outer; outer = outer.parentElement) {
@@ -78,22 +83,21 @@ function faultsIn(scope) {
     const range = new Range();
     range.selectNode(texts.currentNode);
     for (const box of range.getClientRects()) expectWhole(box, parentElement, data);
-    const button = parentElement.closest("button")?.getBoundingClientRect();
-    if (button && !fitsDown(range.getBoundingClientRect(), button)) faults.add(`"${data}" is too tall`);
+    expectNoTaller(range, parentElement.closest("button"), data);
   }
 
   const controls = [...root.querySelectorAll("button, a, summary, select, input")].filter(isDrawn);
   if (controls.length === 0) faults.add("there are no controls");
   for (const control of controls) {
     const panel = control.closest(".panel, dialog, :popover-open") ?? document.body;
-    expectWhole(control.getBoundingClientRect(), panel, nameOf(control));
+    const name = control.ariaLabel || control.textContent || control.id;
+    expectWhole(control.getBoundingClientRect(), panel, name);
+    expectNoTaller(control, control.closest("[role=treeitem]"), name);
     control.scrollIntoView({ block: "center", behavior: "instant" });
     const { x, y, width, height } = control.getClientRects()[0];
     const isOnTop = control.contains(document.elementFromPoint(x + width / 2, y + height / 2));
-    const row = control.closest("[role=treeitem]")?.getBoundingClientRect();
-    if (row && !fitsDown(control.getBoundingClientRect(), row)) faults.add(`"${nameOf(control)}" is too tall`);
     const isTooNarrow = width < (control.matches("[type=range]") ? 80 : 12);
-    if (isTooNarrow || !(isOnTop || control.disabled)) faults.add(`"${nameOf(control)}" can't be pressed`);
+    if (isTooNarrow || !(isOnTop || control.disabled)) faults.add(`"${name}" can't be pressed`);
   }
   return [...faults];
 }

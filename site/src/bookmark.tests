@@ -1,5 +1,5 @@
-import test_tabs { becomes_true, css, open_tab, wait }
-import ./browsing { count_of, matches, on_card, pick, read_to, timeline }
+import test_tabs { BrowserTab, becomes_true, css, open_tab, wait }
+import ./browsing { count_of, matches, on_card, pick, read_to, saved_reader, timeline }
 
 with test_tabs
 
@@ -124,4 +124,36 @@ test "what she has read moves similar series up, until she drops it" {
   tab.click("Dropped it")
   tab.click("Find")
   expect matches(tab).size == 23 and tab.count(css(".alike")) == 0
+}
+
+fn opinion(tab: BrowserTab) -> List<Text> { tab.texts(css(".segmented [aria-pressed=true]")) }
+
+test "finishing an episode, or a short move either way, keeps her opinion" {
+  tab = open_tab("/series/royal-taster")
+  read_to(tab, "royal-taster", 20)
+  tab.click("Love it")
+  tab.click("I finished episode 21")
+  expect tab.is_visible("I finished episode 22") and opinion(tab) == ["Love it"]
+  for episode in [30, 5] {
+    tab.type("Last episode read", "{episode}")
+    tab.click("Save")
+    expect tab.is_visible("I finished episode {episode + 1}") and opinion(tab) == ["Love it"]
+  }
+}
+
+test "the line under the field says what saving will do, and saving 0 drops her opinion" {
+  tab = open_tab("/series/royal-taster")
+  read_to(tab, "royal-taster", 5)
+  tab.click("Love it")
+  line = css("form [role=status]")
+  expect tab.texts(line) == ["Sliding reveals nothing until you save."]
+  tab.type("Last episode read", "6")
+  expect tab.texts(line) == ["That isn't saved yet."]
+  tab.type("Last episode read", "0")
+  expect tab.texts(line) == ["Saving takes this off your shelf."]
+  tab.click("Save")
+  expect saved_reader(tab).shelf.is_empty()
+  expect tab.count(css("dialog[open]")) == 0 and not tab.is_visible("Undo")
+  tab.click("I finished episode 1")
+  expect opinion(tab) == ["Like it"]
 }

@@ -40,6 +40,23 @@ test "a theme is sought or avoided but never both, and a second press lets it go
   expect matches(tab).size == 24
 }
 
+test "the filters say how far avoiding reaches, until she looks for that very theme" {
+  so_far = "Avoiding covers only the episodes that you can know about."
+  checked = "Whole runs are checked for Death and Abuse."
+  tab = open_tab("/")
+  pick(tab, "Avoiding", "Horror")
+  expect tab.is_visible("22 series for you")
+  expect tab.texts(css(".reach")) == ["{so_far} To check whole runs, turn on a warning."]
+  tab.click("Warnings")
+  tab.click("Flag: Death")
+  tab.click("Flag: Abuse")
+  tab.click("Find")
+  expect tab.texts(css(".reach")) == ["{so_far} {checked}"]
+  pick(tab, "Looking for", "Horror")
+  expect tab.count(css(".picker-avoid .chip")) == 0 and tab.texts(css(".reach")) == [checked]
+  expect matches(tab) == ["Apartment 404", "The Dead of Hanyang"]
+}
+
 test "seeking something beneath an avoided theme is explained" {
   tab = open_tab("/")
   pick(tab, "Looking for", "Ghosts")

@@ -1,5 +1,5 @@
 import test_tabs { BrowserTab, open_tab }
-import ./browsing { matches, on_card }
+import ./browsing { matches, on_card, read_to }
 
 with test_tabs
 
@@ -23,6 +23,22 @@ test "the order can be changed, and lasts through a reload" {
   tab.type("Order", "Most free episodes")
   tab.reload()
   expect matches(tab)[..3] == ["My Landlord Is a Cat", "Tower Delivery", "Rank F Janitor"]
+}
+
+test "the fewest left to read go by her bookmark, and the titles skip their The" {
+  tab = open_tab("/shelf")
+  read_to(tab, "tower-delivery", 100)
+  tab.click("Find")
+  tab.type("Order", "Fewest left to read")
+  expect matches(tab)[..3] == ["Tower Delivery", "Letters from Gangneung", "Dear Unit 7"]
+  tab.type("Order", "Title")
+  expect matches(tab)[..5] == [
+    "A Contract for Spring",
+    "Apartment 404",
+    "The Celadon Job",
+    "The Dead of Hanyang",
+    "Dear Unit 7",
+  ]
 }
 
 fn search_for(tab: BrowserTab, text: Str) -> List<Text> {

@@ -310,3 +310,14 @@ test "a save that merely lacks a part isn't damaged" {
   tab.click("Avoid Death")
   expect tab.stored(:local, "reader.unread") is none
 }
+
+test "a bookmark for a series that isn't in the catalog is kept, and isn't damage" {
+  shelf = `"shelf":{"encorr":{"episode":30,"opinion":"loved"}}`
+  tab = open_with("\{{shelf}}", "/shelf")
+  expect notices(tab).is_empty() and tab.is_visible("Nothing here yet")
+  tab.click("Warnings")
+  tab.click("Flag: Abuse")
+  saved_text = tab.stored(:local, "reader") else panic("she has saved")
+  expect saved_text.contains(shelf) and saved_reader(tab).warnings.keys() == [:abuse]
+  expect tab.stored(:local, "reader.unread") is none
+}

@@ -1,5 +1,5 @@
 import test_tabs { css, open_tab }
-import ./browsing { on_card, read_to }
+import ./browsing { on_card, read_to, timeline }
 
 with test_tabs
 
@@ -63,4 +63,23 @@ test "it says so whatever she thinks of the open one, and says if she loves it" 
     expect on_card(tab, "hanyang-dead", ".alike")
       == ["Shares Suspense and Joseon with The King's Taster{aside}"]
   }
+}
+
+test "the story so far says how far its tags go" {
+  opening = "These are the tags from the first 3 episodes, which anyone may know."
+  caption = css(".below hgroup p")
+  tab = open_tab("/series/royal-taster")
+  for (episode, words) in [
+    (0, opening),
+    (2, opening),
+    (3, "These are the tags up to your bookmark at episode 3."),
+  ] {
+    if episode > 0 { read_to(tab, "royal-taster", episode) }
+    expect tab.texts(caption) == [words]
+    expect timeline(tab) == ["Joseon", "Food", "Court intrigue", "Mystery"]
+  }
+
+  read_to(tab, "royal-taster", 94)
+  expect tab.texts(caption) == ["You've read it all, so this is every tag."]
+  expect timeline(tab).size == 8
 }

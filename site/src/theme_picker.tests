@@ -280,6 +280,17 @@ test "the arrow keys and Enter still choose a theme in an empty field" {
   expect saved_reader(tab).themes_to(:avoid) == [:fantasy]
 }
 
+test "Page Down in an empty field moves to a theme, which Enter then chooses" {
+  tab = open_tab("/warnings")
+  tab.click(field)
+  tab.press("pagedown")
+  marked = tab.texts(css("[role=option][aria-selected=true]"))
+  theme = Theme.all.first_where(it => marked == [it.label]) else panic("no theme is marked")
+  tab.press("enter")
+  warnings = saved_reader(tab).warnings
+  expect warnings.keys() == [theme] and warnings.get(theme) == :flag
+}
+
 // What she can do in a field without naming a theme.
 type Fidget = click | erase_a_name | spaces | hover | escape | leave_and_return | down | up
 

@@ -53,21 +53,24 @@ pub view Layout(children: view()) {
       </nav>
     </header>
     <main>
-      if library.is_unreadable {
-        <p class="alert warning" role="alert">
-          "What this browser had saved couldn't be read, so your shelf is empty and your warnings are off."
-        </p>
-      } else if library.is_damaged {
-        <p class="alert warning" role="alert">
-          "Part of what this browser had saved couldn't be read. Check your shelf and your warnings."
-        </p>
-      }
+      <SaveNotice/>
       children()
     </main>
     <dialog.ConfirmDialog/>
     <toasts.ToastList/>
     <tooltips.Tooltips/>
   </div>
+}
+
+view SaveNotice() {
+  words = match library.save_state {
+    :intact => return
+    :damaged =>
+      "Part of what this browser had saved couldn't be read. Check your shelf and your warnings."
+    :unreadable => "What this browser had saved couldn't be read, so your shelf is empty and your warnings are off."
+  }
+
+  <p class="alert warning" role="alert">{words}</p>
 }
 
 view Lost() at else in Layout { <NotFound/> }

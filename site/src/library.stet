@@ -12,19 +12,30 @@ import ./themes { Theme }
 
 const key = "reader"
 
+pub type SaveState =
+  | intact      // It's whole, or there's no save yet.
+  | damaged     // It isn't whole, and she has what could be kept of it.
+  | unreadable  // None of it could be kept.
+
+// Her reader is loaded and saved through this slot alone.
 live saved = storage.slot(key, Reader {}, from_text: salvage)
 
-// The same text, read whole or not at all. It's never written, and only tells of damage.
-live intact = storage.slot(key, Reader {}, from_text: read_whole)
+// A slot says only whether it could read its text, and `saved` can read a damaged one. So a second,
+// strict slot follows the same key, to notice damage as it comes and goes. It's never written.
+live strict = storage.slot(key, Reader {}, from_text: read_whole)
+
+pub live save_state: SaveState = if @saved.is_unreadable {
+  :unreadable
+} else if @strict.is_unreadable {
+  :damaged
+} else {
+  :intact
+}
 
 pub live reader = @saved.value
-pub live is_unreadable = @saved.is_unreadable
-pub live is_damaged = @intact.is_unreadable
 pub live glimpses = @reader.survey(catalog.all())
 
-type TooFar {}
-
-// A damaged text is kept when it's replaced. The slot does that only if it could read none of it.
+// Saves a change, and keeps a damaged text that it replaces. The slot keeps only an unreadable one.
 fn change<R: Owned, E>(make_change: pure fn(edit Reader) -> R fails E) -> R fails E {
   replaced = Storage.get(:local, key)
   answer = @saved.change(make_change)
@@ -34,6 +45,8 @@ fn change<R: Owned, E>(make_change: pure fn(edit Reader) -> R fails E) -> R fail
 
   answer
 }
+
+type TooFar {}
 
 // These two return false for a leap that she has to be asked about.
 pub fn step_to(id: Str, progress: Progress) -> Bool {

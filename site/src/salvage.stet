@@ -1,21 +1,29 @@
-// Reads as much as it can of a save, which may be damaged.
+// Answers two questions about the text of a save: whether it's damaged, and what can be kept of it.
 import json
 import ./reader { Bookmark, Reader, Response, Stance }
 import ./themes { Theme }
 
-// Returns none if the save is damaged, as it is if it has a name that the page never writes.
+// Takes a save only as the page writes one, though it may lack a part. Any other is damaged, and
+// gives none, even if its only fault is a stray name.
 pub fn read_whole(text: Str) -> Reader? {
   json.decode_strict<Reader>(text) catch _ { return none }
 }
 
-// Returns none if nothing can be read.
+// Keeps all that it can of a save, whole or damaged. Returns none if nothing can be read.
 pub fn salvage(text: Str) -> Reader? {
-  // This skips a name that it doesn't know, and makes no guess at what was meant.
-  if json.try_decode<Reader>(text) is some(known) { return known }
+  if read_known_names(text) is some(reader) { reader } else { read_good_entries(text) }
+}
 
+// Skips a name that the page never writes, with no guess at what was meant, but gives up at one bad
+// entry. It goes first because it can tell a save that's merely empty from one that's all lost.
+fn read_known_names(text: Str) -> Reader? { json.try_decode<Reader>(text) }
+
+// Goes an entry at a time, and skips the bad ones too. Returns none if that leaves nothing.
+fn read_good_entries(text: Str) -> Reader? {
   options = json.Options { allow_duplicates: true, keep_deeper_raw: true }
   save = json.parse_with(text, options) catch _ { return none }
-  var kept = Reader {}, heads_ups = List<Theme>(), only_clear = false, has_min_free = false
+  var kept = Reader {}, heads_ups = List<Theme>(), only_clear = false
+  var min_free: Size? = none
   for part in try save.root().as_object() {
     match part.name {
       "shelf" => for entry in part.value.as_object() else json.no_members {
@@ -30,10 +38,7 @@ pub fn salvage(text: Str) -> Reader? {
       "heads_ups" => for entry in part.value.as_list() else continue {
         heads_ups.push(entry.decode<Theme>() catch _ { continue })
       }
-      "min_free" => {
-        kept.min_free = part.value.decode<Size>() catch _ { continue }
-        has_min_free = true
-      }
+      "min_free" => min_free = part.value.decode<Size>() catch _ { continue }
       "only_clear" => only_clear = part.value.decode<Bool>() catch _ { continue }
       else => {}
     }
@@ -45,7 +50,10 @@ pub fn salvage(text: Str) -> Reader? {
   }
 
   kept.set_only_clear(only_clear)
-  if has_min_free or kept != Reader {} { kept } else { none }
+
+  // A number of free episodes counts as something read even if it's 0, which a new reader has too.
+  if min_free is some(count) { return Reader { ..kept, min_free: count } }
+  if kept == Reader {} { none } else { kept }
 }
 
 // The entries of a list that begin with a theme and a word, such as ["suicide","hide"].

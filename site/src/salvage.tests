@@ -73,7 +73,9 @@ test "an entry that's repeated, or nested very deeply, takes no warning with it"
   expect kept.map(it => it.warnings.keys()) == [:suicide]
 }
 
-expect salvage(`{}`) == Reader {}
+// With nothing to keep, a save is unreadable only if it has a bad entry and no good one.
+expect salvage(each(`{}`, `{"shelf":{}}`, `{"shelg":7}`, `{"shelf":7,"min_free":0}`)) == Reader {}
+expect salvage(each(`{"shelf":7}`, `{"shelf":7,"stances":[],"only_clear":false}`)) is none
 
 expect salvage(`{"warnings":[["war","hide"]],"warnings":[]}`).map(it => it.warnings.keys())
   == [:war]

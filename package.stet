@@ -12,7 +12,7 @@ limits site
   // Only the controls that are there for it can move a bookmark, or opt her in or out of a warning.
   only site/src/bookmark may use site/src/library.step_to, site/src/library.leap_to
   only site/src/bookmark may use site/src/library.finish_episode
-  only site/src/shelf may use site/src/library.put_on_shelf, site/src/library.take_off_shelf
+  only site/src/shelf may use site/src/library.add_sample, site/src/library.take_off_shelf
   only site/src/shelf may use site/src/library.put_back
   only site/src/warnings may use site/src/library.add_warning, site/src/library.set_warning
   only site/src/warnings may use site/src/library.set_heads_up

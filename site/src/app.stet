@@ -16,9 +16,10 @@ claim before library.leap_to(_, episode) {
   dialog.confirm returned true and bookmark.has_read_to(episode) returned true
 }
 
-// A series is put on her shelf only if she agrees, or to undo its removal, where it was.
-claim before library.put_on_shelf(_, _) { dialog.confirm returned true }
+// A sample bookmark is added only if she agrees.
+claim before library.add_sample(_, _) { dialog.confirm returned true }
 
+// Undo puts back only a bookmark that was removed, just as it was.
 claim before library.put_back(id, place) {
   any library.take_off_shelf(removed) returned had { removed == id and had == place }
 }
@@ -27,7 +28,7 @@ claim before library.put_back(id, place) {
 // it does to her bookmarks and warnings.
 claim never uses Storage.set except [
   library.step_to, library.finish_episode, library.leap_to,
-  library.take_off_shelf, library.put_on_shelf, library.put_back, library.set_opinion,
+  library.take_off_shelf, library.add_sample, library.put_back, library.set_opinion,
   library.take_stance, library.drop_stance, library.set_min_free, library.clear_filters,
   library.add_warning, library.set_warning, library.set_heads_up, library.set_only_clear,
 ]

@@ -48,11 +48,11 @@ fn change<R: Owned, E>(make_change: pure fn(edit Reader) -> R fails E) -> R fail
 
 type TooFar {}
 
-// These two return false for a leap that she has to be asked about.
-pub fn step_to(id: Str, progress: Progress) -> Bool {
-  // Only a change that fails isn't saved.
+// Saves a move of a bookmark, or returns false if it's a leap that she has to be asked about.
+fn try_move(move: pure fn(edit Reader) -> Bool) -> Bool {
+  // A refused move has to fail, or it would be saved, and would replace a damaged text.
   change(it => {
-    if not it.step_to(id, progress) { fail TooFar {} }
+    if not move(edit it) { fail TooFar {} }
   }) catch _ {
     return false
   }
@@ -60,14 +60,10 @@ pub fn step_to(id: Str, progress: Progress) -> Bool {
   true
 }
 
-pub fn finish_episode(id: Str, episode: Episode) -> Bool {
-  change(it => {
-    if not it.finish_episode(id, episode) { fail TooFar {} }
-  }) catch _ {
-    return false
-  }
+pub fn step_to(id: Str, progress: Progress) -> Bool { try_move(it => it.step_to(id, progress)) }
 
-  true
+pub fn finish_episode(id: Str, episode: Episode) -> Bool {
+  try_move(it => it.finish_episode(id, episode))
 }
 
 pub fn leap_to(id: Str, progress: Progress) { change(it => it.read_to(id, progress)) }
@@ -75,7 +71,7 @@ pub fn leap_to(id: Str, progress: Progress) { change(it => it.read_to(id, progre
 // Returns the bookmark that she had, for Undo.
 pub fn take_off_shelf(id: Str) -> Bookmark? { change(it => it.take_off_shelf(id)) }
 
-pub fn put_on_shelf(id: Str, bookmark: Bookmark) { change(it => it.put_on_shelf(id, bookmark)) }
+pub fn add_sample(id: Str, bookmark: Bookmark) { change(it => it.add_sample(id, bookmark)) }
 
 // Returns false if a further bookmark was kept.
 pub fn put_back(id: Str, removed: Bookmark) -> Bool { change(it => it.put_back(id, removed)) }

@@ -91,7 +91,7 @@ pub fn Reader.take_off_shelf(edit self, id: Str) -> Bookmark? {
 }
 
 // A sample never replaces a bookmark of her own.
-pub fn Reader.put_on_shelf(edit self, id: Str, bookmark: Bookmark) {
+pub fn Reader.add_sample(edit self, id: Str, bookmark: Bookmark) {
   claim @shelf.get(id) == ((old @shelf).get(id) else bookmark)
   claim identical(self, Reader { ..old self, shelf: @shelf })
   claim every other: Text { other == id or @shelf.get(other) == (old @shelf).get(other) }

@@ -65,7 +65,7 @@ action add_samples() {
     accept: "Add them",
   )
   if not is_sure { return }
-  for (id, bookmark) in samples { library.put_on_shelf(id, bookmark) }
+  for (id, bookmark) in samples { library.add_sample(id, bookmark) }
 }
 
 action remove(id: Text, title: Text) {

@@ -2,7 +2,7 @@
 import ./friend { Talk }
 import ./outlook { outlook_for }
 import ./recommend { Pick }
-import ./series { Glimpse, HeadsUp, Tag }
+import ./series { Glimpse, HeadsUpFacts, Tag }
 import ./taste { narrowest }
 import ./themes { Theme }
 
@@ -39,9 +39,9 @@ pub fn likeness(pick: Pick) -> Text? {
 }
 
 // It names only her own theme, even if she knows of a narrower tag.
-pub fn outlook(heads_up: HeadsUp, glimpse: Glimpse) -> Text {
-  theme = heads_up.theme.label
-  match outlook_for(heads_up, glimpse) {
+pub fn outlook(facts: HeadsUpFacts, glimpse: Glimpse) -> Text {
+  theme = facts.theme.label
+  match outlook_for(facts, glimpse) {
     :coming(last) => "{theme} coming by episode {last}"
     :begun(first) if glimpse.is_finished() => "{theme} from episode {first}"
     :begun(first) => "{theme} from episode {first}, and it may recur"

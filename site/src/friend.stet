@@ -2,7 +2,7 @@
 // alone, so asking about a friend who's further on can't spoil her.
 import unicode
 import ./reader { Reader }
-import ./series { Episode, Glimpse, Progress, Series, Tag, all_tags, opening_episodes }
+import ./series { Episode, Glimpse, Progress, Series, Tag, all_tags, last_known }
 
 // What she has typed for the friend's last episode.
 pub type Entry = blank | invalid | episode(Progress)
@@ -25,7 +25,7 @@ pub fn talk_with(friend_at: Progress, glimpse: Glimpse) -> Talk {
   claim result.shared == glimpse.tags.filter(tag => tag.from <= 3 or tag.from <= friend_at)
   claim result.secrets == glimpse.tags.filter(tag => tag.from > 3 and tag.from > friend_at)
 
-  last_shared = max(friend_at, opening_episodes)
+  last_shared = last_known(friend_at)
   secrets = glimpse.tags.filter(tag => tag.from > last_shared)
   next: Surprise = if secrets.first() is some(earliest) {
     :coming(earliest.from)
@@ -95,10 +95,10 @@ pub proof fn only_her_bookmark_matters(
   other: Reader,
   friend_at: Progress,
 ) {
-  spec read_to = reader.progress(story.listing.id)
+  spec progress = reader.progress(story.listing.id)
 
-  require other.progress(story.listing.id) == read_to
-  require series.differ_only_later(story, rewrite, read_to, [], Set())
+  require other.progress(story.listing.id) == progress
+  require series.differ_only_later(story, rewrite, progress, [], Set())
 
   claim identical(
     talk_with(friend_at, reader.survey([story])[0]),

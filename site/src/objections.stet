@@ -24,7 +24,7 @@ pub fn objection_to(glimpse: Glimpse, reader: Reader) -> Objection? {
   }
 
   claim if result is some(:in_free(theme)) {
-    reader.only_clear and any it in glimpse.heads_ups { it.theme == theme and it.is_in_free }
+    reader.only_clear and any it in glimpse.heads_up_facts { it.theme == theme and it.is_in_free }
   }
 
   claim if result is some(:dropped) { reader.opinion(glimpse.listing.id) == :dropped }
@@ -41,7 +41,7 @@ pub fn objection_to(glimpse: Glimpse, reader: Reader) -> Objection? {
     if hides(warning, reader) { return :warned(warning) }
   }
 
-  if reader.only_clear and glimpse.heads_ups.first_where(it => it.is_in_free) is some(first) {
+  if reader.only_clear and glimpse.heads_up_facts.first_where(it => it.is_in_free) is some(first) {
     return :in_free(first.theme)
   }
 
@@ -65,7 +65,7 @@ pub spec fn is_acceptable(glimpse: Glimpse, reader: Reader) -> Bool {
   (every tag in glimpse.tags { not avoids(reader, tag.theme) })
     and (every warning in glimpse.warnings { not avoids(reader, warning) })
     and (every warning in glimpse.warnings { reader.warnings.get(warning) != :hide })
-    and (every heads_up in glimpse.heads_ups { not (reader.only_clear and heads_up.is_in_free) })
+    and (every facts in glimpse.heads_up_facts { not (reader.only_clear and facts.is_in_free) })
     and reader.opinion(glimpse.listing.id) != :dropped
     and glimpse.progress < glimpse.listing.episodes
     and (reader.min_free == 0

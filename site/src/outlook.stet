@@ -1,15 +1,15 @@
 // What a heads-up tells her about a series. It's worked out from her glimpse alone.
 import ./reader { Reader }
-import ./series { Episode, Glimpse, HeadsUp, Series, has_by, lies_ahead_in_stretch }
+import ./series { Episode, Glimpse, HeadsUpFacts, Series, has_by, lies_ahead_in_stretch }
 import ./themes { Theme }
 
 pub type Outlook = coming(by: Int) | begun(from: Episode) | clear(through: Int)
 
-pub fn outlook_for(heads_up: HeadsUp, glimpse: Glimpse) -> Outlook {
+pub fn outlook_for(facts: HeadsUpFacts, glimpse: Glimpse) -> Outlook {
   last = glimpse.stretch_end()
-  if heads_up.is_coming { return :coming(last) }
-  if glimpse.tag_under(heads_up.theme) is some(earliest) { return :begun(earliest.from) }
-  :clear(if heads_up.is_in_free { last } else { max(last, glimpse.listing.free_episodes) })
+  if facts.is_coming { return :coming(last) }
+  if glimpse.tag_under(facts.theme) is some(earliest) { return :begun(earliest.from) }
+  :clear(if facts.is_in_free { last } else { max(last, glimpse.listing.free_episodes) })
 }
 
 // Going by the catalog's own tags, each heads-up gives the first of the three lines that's true.
@@ -17,20 +17,20 @@ pub proof fn outlooks_follow_the_story(
   catalog: [Series],
   i: Int,
   reader: Reader,
-  heads_up: HeadsUp,
+  facts: HeadsUpFacts,
 ) {
-  require 0 <= i < catalog.size and reader.survey(catalog)[i].heads_ups.has(heads_up)
+  require 0 <= i < catalog.size and reader.survey(catalog)[i].heads_up_facts.has(facts)
 
   spec story = catalog[i]
   spec (episodes, free) = (story.listing.episodes, story.listing.free_episodes)
-  spec read_to = min(reader.progress(story.listing.id), episodes)
-  spec last = min(episodes, read_to / 10 * 10 + 10)
-  spec theme = heads_up.theme
-  spec outlook = outlook_for(heads_up, reader.survey(catalog)[i])
+  spec progress = min(reader.progress(story.listing.id), episodes)
+  spec last = min(episodes, progress / 10 * 10 + 10)
+  spec theme = facts.theme
+  spec outlook = outlook_for(facts, reader.survey(catalog)[i])
 
-  claim if lies_ahead_in_stretch(story, theme, read_to) {
+  claim if lies_ahead_in_stretch(story, theme, progress) {
     outlook == :coming(last)
-  } else if has_by(story, theme, max(3, read_to)) {
+  } else if has_by(story, theme, max(3, progress)) {
     outlook is :begun(first) and has_by(story, theme, first) and not has_by(story, theme, first - 1)
   } else if free > last and not has_by(story, theme, free) {
     outlook == :clear(free)
@@ -49,13 +49,13 @@ pub proof fn nothing_arrives_unannounced(catalog: [Series], i: Int, reader: Read
 
   spec story = catalog[i]
   spec glimpse = reader.survey(catalog)[i]
-  spec read_to = reader.progress(story.listing.id)
-  spec is_told = any heads_up in glimpse.heads_ups {
-    heads_up.theme == theme and outlook_for(heads_up, glimpse) is :coming(last) and last > read_to
+  spec progress = reader.progress(story.listing.id)
+  spec is_told = any facts in glimpse.heads_up_facts {
+    facts.theme == theme and outlook_for(facts, glimpse) is :coming(last) and last > progress
   }
 
-  claim is_told == lies_ahead_in_stretch(story, theme, read_to)
-  claim if 3 <= read_to < story.listing.episodes and not has_by(story, theme, read_to) {
-    is_told or not has_by(story, theme, read_to + 1)
+  claim is_told == lies_ahead_in_stretch(story, theme, progress)
+  claim if 3 <= progress < story.listing.episodes and not has_by(story, theme, progress) {
+    is_told or not has_by(story, theme, progress + 1)
   }
 }

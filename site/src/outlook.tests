@@ -41,7 +41,7 @@ test "at every bookmark of any story, a heads-up says what a slow model does" (
   for bookmark in 0..=episodes + 1 {
     reader.read_to("a", bookmark)
     glimpse = reader.survey([story("a", tags, episodes: episodes, free: free)])[0]
-    expect glimpse.heads_ups.map(it => explain.outlook(it, glimpse))
+    expect glimpse.heads_up_facts.map(it => explain.outlook(it, glimpse))
       == model(tags, episodes, free, bookmark)
   }
 }

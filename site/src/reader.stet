@@ -25,7 +25,7 @@ pub data Reader {
   shelf: Map<Text, Bookmark> = Map(),  // The keys are series' ids.
   stances: Map<Theme, Stance> = Map(),
   warnings: Map<Theme, Response> = Map(),
-  heads_ups: Set<Theme> = Set(),
+  heads_ups: Set<Theme> = Set(),  // The themes of those warnings that have a heads-up.
   min_free: Size = 0,
   only_clear: Bool = false,  // The filter "Only if the free episodes are clear".
 } where heads_ups.all(theme => warnings.has(theme)) and not (only_clear and heads_ups.is_empty())
@@ -255,7 +255,7 @@ pub fn Reader.survey(self, catalog: [Series]) -> List<Glimpse> {
   claim every i, one in catalog {
     identical(
       result[i],
-      one.glimpse(@progress(one.listing.id), @warnings.keys(), watched: @heads_ups),
+      one.glimpse(@progress(one.listing.id), @warnings.keys(), heads_ups: @heads_ups),
     )
   }
 
@@ -268,5 +268,7 @@ pub fn Reader.survey(self, catalog: [Series]) -> List<Glimpse> {
     every warning in glimpse.warnings { @warnings.has(warning) }
   }
 
-  catalog.map(one => one.glimpse(@progress(one.listing.id), @warnings.keys(), watched: @heads_ups))
+  catalog.map(one => {
+    one.glimpse(@progress(one.listing.id), @warnings.keys(), heads_ups: @heads_ups)
+  })
 }

@@ -26,10 +26,10 @@ pub view Flags(glimpse: Glimpse) {
   others = glimpse.plain_warnings()
 
   <div class="flags">
-    for heads_up in glimpse.heads_ups key heads_up.theme {
-      <p class="warned" class.coming={heads_up.is_coming}>
-        <Icon name={if heads_up.is_coming { icons.bell_ring } else { icons.triangle_alert }}/>
-        {explain.outlook(heads_up, glimpse)}
+    for facts in glimpse.heads_up_facts key facts.theme {
+      <p class="warned" class.coming={facts.is_coming}>
+        <Icon name={if facts.is_coming { icons.bell_ring } else { icons.triangle_alert }}/>
+        {explain.outlook(facts, glimpse)}
       </p>
     }
     if not others.is_empty() {

@@ -32,7 +32,7 @@ pub fn Series.new(take listing: Listing, take tags: List<Tag>) -> Series {
 }
 
 // The two facts that a heads-up adds to a warning. Both count every tag at or beneath its theme.
-pub data HeadsUp {
+pub data HeadsUpFacts {
   theme: Theme,
   is_in_free: Bool,  // Whether one begins by the last free episode.
   is_coming: Bool,   // Whether one begins in her stretch, past what she may know.
@@ -48,19 +48,19 @@ pub type Glimpse {
   pub readonly warnings: List<Theme>,
 
   // One for each of those warnings that has a heads-up, in the same order.
-  pub readonly heads_ups: List<HeadsUp>,
+  pub readonly heads_up_facts: List<HeadsUpFacts>,
 }
   claim @progress <= @listing.episodes
   claim every tag in @tags { tag.from <= @progress or tag.from <= opening_episodes }
 
-// `watched` has the warnings for which she wants a heads-up.
+// `opted_into` has the themes of her warnings, and `heads_ups` those of them that have a heads-up.
 pub fn Series.glimpse(
   self,
-  read_to: Progress,
+  progress: Progress,
   opted_into: [Theme],
-  watched: Set<Theme> = Set(),
+  heads_ups: Set<Theme> = Set(),
 ) -> Glimpse {
-  claim result.listing == @listing and result.progress == min(read_to, @listing.episodes)
+  claim result.listing == @listing and result.progress == min(progress, @listing.episodes)
 
   // She's told of every tag that she has reached, in the order of the story, and of no other.
   claim is_permutation(
@@ -81,38 +81,41 @@ pub fn Series.glimpse(
   }
 
   // Each of those warnings has a heads-up just if she asked for one, and both its facts are true.
-  claim result.heads_ups.map(it => it.theme) == result.warnings.filter(it => watched.has(it))
+  claim result.heads_up_facts.map(it => it.theme) == result.warnings.filter(it => heads_ups.has(it))
   claim every theme: Theme {
-    (any it in result.heads_ups { it.theme == theme })
-      == (result.warnings.has(theme) and watched.has(theme))
+    (any it in result.heads_up_facts { it.theme == theme })
+      == (result.warnings.has(theme) and heads_ups.has(theme))
   }
 
-  claim every heads_up in result.heads_ups {
-    heads_up.is_in_free == has_by(self, heads_up.theme, @listing.free_episodes)
-      and heads_up.is_coming == lies_ahead_in_stretch(self, heads_up.theme, read_to)
+  claim every facts in result.heads_up_facts {
+    facts.is_in_free == has_by(self, facts.theme, @listing.free_episodes)
+      and facts.is_coming == lies_ahead_in_stretch(self, facts.theme, progress)
   }
 
   // A saved bookmark may be past the end, if the series has since lost episodes.
-  progress = min(read_to, @listing.episodes)
+  within_run = min(progress, @listing.episodes)
   warnings = opted_into.filter(warning => @ever_has(warning))
   Glimpse {
     listing: @listing,
-    progress,
-    tags: @tags_through(max(progress, opening_episodes)).sorted_by(tag => tag.from),
+    progress: within_run,
+    tags: @tags_through(last_known(within_run)).sorted_by(tag => tag.from),
     warnings,
-    heads_ups: warnings.filter(it => watched.has(it)).map(it => @heads_up_for(it, progress)),
+    heads_up_facts: warnings.filter(it => heads_ups.has(it)).map(it => @facts_for(it, within_run)),
   }
 }
 
-fn Series.heads_up_for(self, theme: Theme, progress: Progress) -> HeadsUp {
-  last_known = max(progress, opening_episodes)
+fn Series.facts_for(self, theme: Theme, progress: Progress) -> HeadsUpFacts {
+  known = last_known(progress)
   last = end_of_stretch(progress, @listing.episodes)
-  HeadsUp {
+  HeadsUpFacts {
     theme,
     is_in_free: @tags.any(tag => tag.theme.implies(theme) and tag.from <= @listing.free_episodes),
-    is_coming: @tags.any(tag => tag.theme.implies(theme) and last_known < tag.from <= last),
+    is_coming: @tags.any(tag => tag.theme.implies(theme) and known < tag.from <= last),
   }
 }
+
+// The last episode whose tags she may know: the end of the opening, or her bookmark past that.
+pub fn last_known(progress: Progress) -> Int { max(progress, opening_episodes) }
 
 // A finished series has no stretch, so this is then her bookmark, and nothing lies in between.
 fn end_of_stretch(progress: Progress, episodes: Episode) -> Int {
@@ -120,8 +123,8 @@ fn end_of_stretch(progress: Progress, episodes: Episode) -> Int {
 }
 
 // For a story that isn't in the catalog. The caller supplies the tags, so it learns nothing new.
-pub fn glimpse_of_example(listing: Listing, tags: [Tag], read_to: Progress) -> Glimpse {
-  Series(listing, tags).glimpse(read_to, [])
+pub fn glimpse_of_example(listing: Listing, tags: [Tag], progress: Progress) -> Glimpse {
+  Series(listing, tags).glimpse(progress, [])
 }
 
 fn Series.tags_through(self, last: Int) -> List<Tag> { @tags.filter(tag => tag.from <= last) }
@@ -133,14 +136,14 @@ fn Series.ever_has(self, theme: Theme) -> Bool { @tags.any(tag => tag.theme.impl
 pub proof fn later_tags_change_nothing(
   story: Series,
   rewrite: Series,
-  read_to: Progress,
+  progress: Progress,
   opted_into: [Theme],
-  watched: Set<Theme>,
+  heads_ups: Set<Theme>,
 ) {
-  require differ_only_later(story, rewrite, read_to, opted_into, watched)
+  require differ_only_later(story, rewrite, progress, opted_into, heads_ups)
   claim identical(
-    story.glimpse(read_to, opted_into, watched: watched),
-    rewrite.glimpse(read_to, opted_into, watched: watched),
+    story.glimpse(progress, opted_into, heads_ups: heads_ups),
+    rewrite.glimpse(progress, opted_into, heads_ups: heads_ups),
   )
 
   warnings_agree(story, rewrite, opted_into)
@@ -156,16 +159,16 @@ proof fn warnings_agree(a: Series, b: Series, asked: [Theme]) {
 pub spec fn differ_only_later(
   a: Series,
   b: Series,
-  read_to: Progress,
+  progress: Progress,
   opted_into: [Theme],
-  watched: Set<Theme>,
+  heads_ups: Set<Theme>,
 ) -> Bool {
-  last = max(min(read_to, a.listing.episodes), opening_episodes)
+  last = max(min(progress, a.listing.episodes), opening_episodes)
   identical(a.listing, b.listing)
     and a.tags.filter(tag => tag.from <= last) == b.tags.filter(tag => tag.from <= last)
-    and (every theme in watched {
+    and (every theme in heads_ups {
       has_by(a, theme, a.listing.free_episodes) == has_by(b, theme, b.listing.free_episodes)
-        and lies_ahead_in_stretch(a, theme, read_to) == lies_ahead_in_stretch(b, theme, read_to)
+        and lies_ahead_in_stretch(a, theme, progress) == lies_ahead_in_stretch(b, theme, progress)
     })
     and every warning in opted_into {
       a.tags.any(tag => tag.theme.implies(warning)) == b.tags.any(tag => tag.theme.implies(warning))
@@ -181,16 +184,16 @@ pub spec fn has_by(story: Series, theme: Theme, episode: Int) -> Bool {
 }
 
 // Whether an episode is in the same ten as her next unread one. A finished series has none that is.
-pub spec fn is_in_stretch(episode: Int, read_to: Int, episodes: Int) -> Bool {
-  read_to < episodes and 1 <= episode <= episodes and (episode - 1) / 10 == read_to / 10
+pub spec fn is_in_stretch(episode: Int, progress: Int, episodes: Int) -> Bool {
+  progress < episodes and 1 <= episode <= episodes and (episode - 1) / 10 == progress / 10
 }
 
 // Whether a tag at or beneath this theme begins in her stretch, past what she may know.
-pub spec fn lies_ahead_in_stretch(story: Series, theme: Theme, read_to: Int) -> Bool {
+pub spec fn lies_ahead_in_stretch(story: Series, theme: Theme, progress: Int) -> Bool {
   any tag in story.tags {
     tag.theme.implies(theme)
-      and tag.from > max(3, read_to)
-      and is_in_stretch(tag.from, read_to, story.listing.episodes)
+      and tag.from > max(3, progress)
+      and is_in_stretch(tag.from, progress, story.listing.episodes)
   }
 }
 
@@ -203,8 +206,8 @@ pub proof fn has_broader_by(story: Series, theme: Theme, broad: Theme, episode: 
   }
 }
 
-// The last episode that she may know about.
-pub fn Glimpse.horizon(self) -> Int { max(@progress, min(opening_episodes, @listing.episodes)) }
+// The last episode that she may know about, even in a series that's shorter than an opening.
+pub fn Glimpse.horizon(self) -> Int { min(last_known(@progress), @listing.episodes) }
 
 pub fn Glimpse.stretch_end(self) -> Int { end_of_stretch(@progress, @listing.episodes) }
 
@@ -215,10 +218,11 @@ pub fn Glimpse.is_finished(self) -> Bool { @progress == @listing.episodes }
 // The warnings that apply and have no heads-up.
 pub fn Glimpse.plain_warnings(self) -> List<Theme> {
   claim every theme: Theme {
-    result.has(theme) == (@warnings.has(theme) and every it in @heads_ups { it.theme != theme })
+    result.has(theme)
+      == (@warnings.has(theme) and every it in @heads_up_facts { it.theme != theme })
   }
 
-  @warnings.filter(warning => not @heads_ups.any(heads_up => heads_up.theme == warning))
+  @warnings.filter(warning => not @heads_up_facts.any(facts => facts.theme == warning))
 }
 
 // The earliest tag that she knows of which is `theme`, or is beneath it.

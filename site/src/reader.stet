@@ -1,4 +1,7 @@
 // What a reader has told the page: how far she has read, and what she wants.
+//
+// The claims spell out a leap's 20 episodes and the opening's 3, and the running code uses the
+// constants. That's on purpose: a slip in a constant then fails a proof, and can't change the rule.
 import json { Json }
 import ./series { Episode, Glimpse, Progress, Series }
 import ./themes { Theme }

@@ -1,5 +1,8 @@
 // The spoiler gate. A series' tags are private to this file, and leave it only in a Glimpse, so no
 // count, order or explanation elsewhere can depend on anything that a Glimpse leaves out.
+//
+// The claims spell out the opening's 3 episodes and a stretch's 10, and the running code uses the
+// constants. That's on purpose: a slip in a constant then fails a proof, and can't change the rule.
 import ./themes { Theme }
 
 // Anyone may know what happens in this many episodes, which are a series' premise.
@@ -51,7 +54,38 @@ pub type Glimpse {
   pub readonly heads_up_facts: List<HeadsUpFacts>,
 }
   claim @progress <= @listing.episodes
-  claim every tag in @tags { tag.from <= @progress or tag.from <= opening_episodes }
+  claim every tag in @tags { tag.from <= @progress or tag.from <= 3 }
+
+// The last episode that she may know about, even in a series that's shorter than an opening.
+pub fn Glimpse.horizon(self) -> Int { min(last_known(@progress), @listing.episodes) }
+
+pub fn Glimpse.stretch_end(self) -> Int { end_of_stretch(@progress, @listing.episodes) }
+
+pub fn Glimpse.free_left(self) -> Int { max(0, @listing.free_episodes - @progress) }
+
+pub fn Glimpse.is_finished(self) -> Bool { @progress == @listing.episodes }
+
+// The warnings that apply and have no heads-up.
+pub fn Glimpse.plain_warnings(self) -> List<Theme> {
+  claim every theme: Theme {
+    result.has(theme)
+      == (@warnings.has(theme) and every it in @heads_up_facts { it.theme != theme })
+  }
+
+  @warnings.filter(warning => not @heads_up_facts.any(facts => facts.theme == warning))
+}
+
+// The earliest tag that she knows of which is `theme`, or is beneath it.
+pub fn Glimpse.tag_under(self, theme: Theme) -> Tag? {
+  @tags.first_where(tag => tag.theme.implies(theme))
+}
+
+pub fn Glimpse.has(self, theme: Theme) -> Bool {
+  claim result == any tag in @tags { tag.theme.implies(theme) }
+  claim result == (@tag_under(theme) is not none)
+
+  @tags.any(tag => tag.theme.implies(theme))
+}
 
 // `opted_into` has the themes of her warnings, and `heads_ups` those of them that have a heads-up.
 pub fn Series.glimpse(
@@ -65,7 +99,7 @@ pub fn Series.glimpse(
   // She's told of every tag that she has reached, in the order of the story, and of no other.
   claim is_permutation(
     result.tags,
-    @tags.filter(tag => tag.from <= result.progress or tag.from <= opening_episodes),
+    @tags.filter(tag => tag.from <= result.progress or tag.from <= 3),
   )
   claim every i in 1..result.tags.size { result.tags[i - 1].from <= result.tags[i].from }
 
@@ -104,6 +138,15 @@ pub fn Series.glimpse(
   }
 }
 
+// For a story that isn't in the catalog. The caller supplies the tags, so it learns nothing new.
+pub fn glimpse_of_example(listing: Listing, tags: [Tag], progress: Progress) -> Glimpse {
+  Series(listing, tags).glimpse(progress, [])
+}
+
+fn Series.tags_through(self, last: Int) -> List<Tag> { @tags.filter(tag => tag.from <= last) }
+
+fn Series.ever_has(self, theme: Theme) -> Bool { @tags.any(tag => tag.theme.implies(theme)) }
+
 fn Series.facts_for(self, theme: Theme, progress: Progress) -> HeadsUpFacts {
   known = last_known(progress)
   last = end_of_stretch(progress, @listing.episodes)
@@ -122,14 +165,50 @@ fn end_of_stretch(progress: Progress, episodes: Episode) -> Int {
   progress + min(stretch_episodes - progress % stretch_episodes, episodes - progress)
 }
 
-// For a story that isn't in the catalog. The caller supplies the tags, so it learns nothing new.
-pub fn glimpse_of_example(listing: Listing, tags: [Tag], progress: Progress) -> Glimpse {
-  Series(listing, tags).glimpse(progress, [])
+// From here on nothing runs. First come the spec functions, in which the claims are written, and
+// then the proofs.
+
+// The whole story's tags, however late. Only a proof can ask.
+pub spec fn all_tags(story: Series) -> [Tag] { story.tags }
+
+// Whether the story has this theme, or one beneath it, by this episode. Only a proof can ask.
+pub spec fn has_by(story: Series, theme: Theme, episode: Int) -> Bool {
+  any tag in story.tags { tag.from <= episode and tag.theme.implies(theme) }
 }
 
-fn Series.tags_through(self, last: Int) -> List<Tag> { @tags.filter(tag => tag.from <= last) }
+// Whether an episode is in the same ten as her next unread one. A finished series has none that is.
+pub spec fn is_in_stretch(episode: Int, progress: Int, episodes: Int) -> Bool {
+  progress < episodes and 1 <= episode <= episodes and (episode - 1) / 10 == progress / 10
+}
 
-fn Series.ever_has(self, theme: Theme) -> Bool { @tags.any(tag => tag.theme.implies(theme)) }
+// Whether a tag at or beneath this theme begins in her stretch, past what she may know.
+pub spec fn lies_ahead_in_stretch(story: Series, theme: Theme, progress: Int) -> Bool {
+  any tag in story.tags {
+    tag.theme.implies(theme)
+      and tag.from > max(3, progress)
+      and is_in_stretch(tag.from, progress, story.listing.episodes)
+  }
+}
+
+// Whether two stories are the same in all that she may know or has asked to be told.
+pub spec fn differ_only_later(
+  a: Series,
+  b: Series,
+  progress: Progress,
+  opted_into: [Theme],
+  heads_ups: Set<Theme>,
+) -> Bool {
+  last = max(3, min(progress, a.listing.episodes))
+  identical(a.listing, b.listing)
+    and a.tags.filter(tag => tag.from <= last) == b.tags.filter(tag => tag.from <= last)
+    and (every theme in heads_ups {
+      has_by(a, theme, a.listing.free_episodes) == has_by(b, theme, b.listing.free_episodes)
+        and lies_ahead_in_stretch(a, theme, progress) == lies_ahead_in_stretch(b, theme, progress)
+    })
+    and every warning in opted_into {
+      a.tags.any(tag => tag.theme.implies(warning)) == b.tags.any(tag => tag.theme.implies(warning))
+    }
+}
 
 // Rewrite the rest of a story in any way that leaves alone the answers to her warnings, and the two
 // facts of each heads-up, and the reader can't tell.
@@ -156,47 +235,6 @@ proof fn warnings_agree(a: Series, b: Series, asked: [Theme]) {
   if asked.size > 0 { warnings_agree(a, b, asked[1..]) }
 }
 
-pub spec fn differ_only_later(
-  a: Series,
-  b: Series,
-  progress: Progress,
-  opted_into: [Theme],
-  heads_ups: Set<Theme>,
-) -> Bool {
-  last = max(min(progress, a.listing.episodes), opening_episodes)
-  identical(a.listing, b.listing)
-    and a.tags.filter(tag => tag.from <= last) == b.tags.filter(tag => tag.from <= last)
-    and (every theme in heads_ups {
-      has_by(a, theme, a.listing.free_episodes) == has_by(b, theme, b.listing.free_episodes)
-        and lies_ahead_in_stretch(a, theme, progress) == lies_ahead_in_stretch(b, theme, progress)
-    })
-    and every warning in opted_into {
-      a.tags.any(tag => tag.theme.implies(warning)) == b.tags.any(tag => tag.theme.implies(warning))
-    }
-}
-
-// The whole story's tags, however late. Only a proof can ask.
-pub spec fn all_tags(story: Series) -> [Tag] { story.tags }
-
-// Whether the story has this theme, or one beneath it, by this episode. Only a proof can ask.
-pub spec fn has_by(story: Series, theme: Theme, episode: Int) -> Bool {
-  any tag in story.tags { tag.from <= episode and tag.theme.implies(theme) }
-}
-
-// Whether an episode is in the same ten as her next unread one. A finished series has none that is.
-pub spec fn is_in_stretch(episode: Int, progress: Int, episodes: Int) -> Bool {
-  progress < episodes and 1 <= episode <= episodes and (episode - 1) / 10 == progress / 10
-}
-
-// Whether a tag at or beneath this theme begins in her stretch, past what she may know.
-pub spec fn lies_ahead_in_stretch(story: Series, theme: Theme, progress: Int) -> Bool {
-  any tag in story.tags {
-    tag.theme.implies(theme)
-      and tag.from > max(3, progress)
-      and is_in_stretch(tag.from, progress, story.listing.episodes)
-  }
-}
-
 pub proof fn has_broader_by(story: Series, theme: Theme, broad: Theme, episode: Int) {
   require has_by(story, theme, episode) and theme.implies(broad)
   claim has_by(story, broad, episode)
@@ -204,35 +242,4 @@ pub proof fn has_broader_by(story: Series, theme: Theme, broad: Theme, episode: 
   prove every tag in story.tags { not tag.theme.implies(theme) or tag.theme.implies(broad) } by {
     themes.implies_is_transitive(tag.theme, theme, broad)
   }
-}
-
-// The last episode that she may know about, even in a series that's shorter than an opening.
-pub fn Glimpse.horizon(self) -> Int { min(last_known(@progress), @listing.episodes) }
-
-pub fn Glimpse.stretch_end(self) -> Int { end_of_stretch(@progress, @listing.episodes) }
-
-pub fn Glimpse.free_left(self) -> Int { max(0, @listing.free_episodes - @progress) }
-
-pub fn Glimpse.is_finished(self) -> Bool { @progress == @listing.episodes }
-
-// The warnings that apply and have no heads-up.
-pub fn Glimpse.plain_warnings(self) -> List<Theme> {
-  claim every theme: Theme {
-    result.has(theme)
-      == (@warnings.has(theme) and every it in @heads_up_facts { it.theme != theme })
-  }
-
-  @warnings.filter(warning => not @heads_up_facts.any(facts => facts.theme == warning))
-}
-
-// The earliest tag that she knows of which is `theme`, or is beneath it.
-pub fn Glimpse.tag_under(self, theme: Theme) -> Tag? {
-  @tags.first_where(tag => tag.theme.implies(theme))
-}
-
-pub fn Glimpse.has(self, theme: Theme) -> Bool {
-  claim result == any tag in @tags { tag.theme.implies(theme) }
-  claim result == (@tag_under(theme) is not none)
-
-  @tags.any(tag => tag.theme.implies(theme))
 }

@@ -1,5 +1,8 @@
 import test_tabs { BrowserTab, becomes_true, css, open_tab, wait }
-import ./browsing { count_of, matches, on_card, pick, read_to, saved_reader, timeline }
+import ./browsing {
+  count_of, matches, on_card, pick, read_to, save_unheard, saved_reader, timeline,
+}
+import ./reader { Reader }
 
 with test_tabs
 
@@ -56,7 +59,7 @@ test "a leap of 20 is saved at once, and one of 21 only once she agrees" {
 test "a tab that missed her moving the bookmark back asks before it leaps" {
   tab = open_tab("/series/ninth-tail")
   read_to(tab, "ninth-tail", 77)
-  tab.store(:local, "reader", `{}`, is_heard: false)
+  save_unheard(tab, Reader {})
   tab.type("Last episode read", "78")
   tab.click(each("Save", "I finished episode 78"))
   expect tab.is_visible("Have you read up to episode 78?")

@@ -3,6 +3,22 @@ import json
 import test_tabs { BrowserTab, css, open_blank_tab, role }
 import ./reader { Reader }
 
+pub const clear_filter = "Only if the free episodes are clear"
+pub const warnings_field = "Any theme can be a warning"
+
+// Opens the page in a browser that has this text saved.
+pub fn open_with(saved_text: Str, address: Str) -> BrowserTab {
+  tab = open_blank_tab()
+  tab.store(:local, "reader", saved_text)
+  tab.visit(address)
+  tab
+}
+
+// Saves a reader as another tab would, but this one misses it, as it does when it's frozen.
+pub fn save_unheard(tab: BrowserTab, newer: Reader) {
+  tab.store(:local, "reader", json.encode(newer), is_heard: false)
+}
+
 pub fn matches(tab: BrowserTab) -> List<Text> { tab.texts(css("#matches h3")) }
 
 pub fn on_card(tab: BrowserTab, id: Str, part: Str) -> List<Text> {

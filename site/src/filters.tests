@@ -1,5 +1,5 @@
 import test_tabs { BrowserTab, css, open_blank_tab, open_tab }
-import ./browsing { count_of, matches, on_card, pick, watch_for }
+import ./browsing { clear_filter, count_of, matches, on_card, pick, watch_for }
 
 with test_tabs
 
@@ -102,8 +102,6 @@ test "a field with one chip has one line, even for the longest name" {
   for i, height in field_heights(tab) { expect (height - empty[i]).abs() < 4.0 }
 }
 
-const only_clear = "Only if the free episodes are clear"
-
 test "asking for clear free episodes leaves out six series, until the filters are cleared" {
   set_time_limit(120s)
   families: List<Str> = ["Violence", "Death", "Abuse", "Illness"]
@@ -111,10 +109,10 @@ test "asking for clear free episodes leaves out six series, until the filters ar
   watch_for(tab, families)
   tab.click("Find")
   expect matches(tab).size == 24 and count_of(tab, "comedy") == "9"
-  tab.click(only_clear)
+  tab.click(clear_filter)
   expect matches(tab).size == 18 and count_of(tab, "comedy") == "7"
   tab.reload()
-  expect matches(tab).size == 18 and tab.is_checked(only_clear)
+  expect matches(tab).size == 18 and tab.is_checked(clear_filter)
   tab.click("6 left out, and why")
   reasons = [
     ("rank-f-janitor", "Violence"), ("hanyang-dead", "Violence"), ("midnight-pojangmacha", "Death"),
@@ -128,7 +126,7 @@ test "asking for clear free episodes leaves out six series, until the filters ar
   expect tab.texts(css("#similar h3")) == ["The King's Taster", "Kimchi in Orbit", "Tower Delivery"]
   tab.click("Find")
   tab.click("Clear filters")
-  expect matches(tab).size == 24 and not tab.is_checked(only_clear)
+  expect matches(tab).size == 24 and not tab.is_checked(clear_filter)
   tab.click("Warnings")
   for theme in families { expect tab.is_checked("Heads-up: {theme}") }
 }
@@ -138,7 +136,7 @@ test "hiding comes before the filter for clear free episodes, which goes with he
   warnings = open_blank_tab()
   watch_for(warnings, ["Death"])
   tab = open_tab("/")
-  tab.click(only_clear)
+  tab.click(clear_filter)
   expect matches(tab).size == 21
   warnings.click("Hide: Death")
   expect warnings.is_checked("Heads-up: Death") and matches(tab).size == 14
@@ -151,7 +149,7 @@ test "hiding comes before the filter for clear free episodes, which goes with he
   tab.click("Find")
   warnings.click(each("Off: Death", "Heads-up: Death"))
   warnings.click("Flag: Death")
-  expect not warnings.is_checked("Heads-up: Death") and not tab.is_visible(only_clear)
+  expect not warnings.is_checked("Heads-up: Death") and not tab.is_visible(clear_filter)
   warnings.click("Heads-up: Death")
-  expect not tab.is_checked(only_clear) and matches(tab).size == 24
+  expect not tab.is_checked(clear_filter) and matches(tab).size == 24
 }

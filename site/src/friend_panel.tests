@@ -1,5 +1,5 @@
 import test_tabs { BrowserTab, css, open_blank_tab }
-import ./browsing { between_bars, open_on_phone, pick, read_to, saved_reader }
+import ./browsing { between_bars, open_on_phone, pick, read_to, saved_reader, warnings_field }
 
 with test_tabs
 
@@ -50,7 +50,7 @@ test "the opening counts as known, and her warnings and filters make no differen
   tab = having_read("dokkaebi-realty", 20)
   for typed in ["0", "3", "9"] { expect ask(tab, typed) == lines }
   tab.click("Warnings")
-  pick(tab, "Any theme can be a warning", "Deception")
+  pick(tab, warnings_field, "Deception")
   tab.click("Heads-up: Deception")
   tab.click("Find")
   pick(tab, "Avoiding", "Ghosts")

@@ -1,14 +1,12 @@
 // A tab can miss another's save, as when it's frozen, and so draw controls that are out of date.
 // And a save can be damaged.
 import json
-import test_tabs { BrowserTab, css, open_blank_tab, open_tab, wait }
-import ./browsing { matches, pick, saved_reader }
+import test_tabs { BrowserTab, css, open_tab, wait }
+import ./browsing {
+  clear_filter, matches, open_with, pick, save_unheard, saved_reader, warnings_field,
+}
 
 with test_tabs
-
-fn save_unheard(tab: BrowserTab, newer: Reader) {
-  tab.store(:local, "reader", json.encode(newer), is_heard: false)
-}
 
 // Has the tab draw one reader while another is saved.
 fn fall_behind(tab: BrowserTab, drawn: Reader, newer: Reader) {
@@ -56,7 +54,7 @@ test "adding a warning in a tab that missed her hiding it doesn't turn Hide into
   set_time_limit(120s)
   tab = open_tab("/warnings")
   save_unheard(tab, with_warning(:hide))
-  pick(tab, "Any theme can be a warning", "Betrayal")
+  pick(tab, warnings_field, "Betrayal")
   expect saved_reader(tab).warnings.get(:betrayal) == :hide
 }
 
@@ -115,7 +113,7 @@ test "whatever a tab missed, a control for a warning does what it was drawn to d
   tab = open_tab("/warnings")
   for newer in responses {
     fall_behind(tab, with_warning(none), with_warning(newer))
-    pick(tab, "Any theme can be a warning", "Betrayal")
+    pick(tab, warnings_field, "Betrayal")
     expect saved_reader(tab) == with_warning(newer else :flag)
     for (button, expected) in buttons {
       fall_behind(tab, with_warning(:flag), with_warning(newer))
@@ -152,13 +150,6 @@ const partly_damaged = """
 
 const partly_read =
   "Part of what this browser had saved couldn't be read. Check your shelf and your warnings."
-
-fn open_with(saved_text: Str, address: Str) -> BrowserTab {
-  tab = open_blank_tab()
-  tab.store(:local, "reader", saved_text)
-  tab.visit(address)
-  tab
-}
 
 fn notices(tab: BrowserTab) -> List<Text> { tab.texts(css("main > .alert")) }
 
@@ -255,21 +246,19 @@ test "an older save has no heads-ups, and one that can't be read leaves its warn
   expect tab.texts(css(".warned")) == ["Death, somewhere in the run"]
 }
 
-const only_clear = "Only if the free episodes are clear"
-
 test "a tab that missed her last heads-up going can't leave its filter on" {
   set_time_limit(120s)
   tab = open_tab("/?search=hanyang")
   fall_behind(tab, with_heads_up(:flag), with_warning(:flag))
-  tab.click(only_clear)
-  expect saved_reader(tab) == with_warning(:flag) and not tab.is_visible(only_clear)
+  tab.click(clear_filter)
+  expect saved_reader(tab) == with_warning(:flag) and not tab.is_visible(clear_filter)
 }
 
 test "a filter for clear free episodes that can't be read is off, and her heads-up stays on" {
   set_time_limit(120s)
   text = `{"warnings":[["death","flag"]],"heads_ups":["death"],"only_clear":?}`
   tab = open_with(text.replace("?", each(`"yes"`, "null")), "/")
-  expect notices(tab) == [partly_read] and not tab.is_checked(only_clear)
+  expect notices(tab) == [partly_read] and not tab.is_checked(clear_filter)
   expect matches(tab).size == 24
 }
 

@@ -1,21 +1,19 @@
 import test_tabs { BoundingBox, BrowserTab, css, open_tab, role }
-import ./browsing { matches, open_on_phone, pick, saved_reader }
+import ./browsing { matches, open_on_phone, pick, saved_reader, warnings_field }
 
 with test_tabs
-
-const field = "Any theme can be a warning"
 
 test "naming a warning that's on already doesn't opt her into a narrower one" {
   set_time_limit(120s)
   tab = open_tab("/warnings")
   tab.click("Flag: Death")
-  tab.type(field, "death")
+  tab.type(warnings_field, "death")
   tab.press("enter")
   expect tab.texts(css("[data-warning=death_of_a_lead] small")) == ["Covered by Death"]
   expect tab.count(css(".chip")) == 1
 
   // She can still ask for it.
-  tab.type(field, "death")
+  tab.type(warnings_field, "death")
   tab.press("down")
   tab.press("enter")
   expect saved_reader(tab).warnings.keys() == [:death, :death_of_a_lead]
@@ -25,9 +23,9 @@ test "a theme that she has chosen isn't said not to exist" {
   set_time_limit(120s)
   tab = open_tab("/warnings")
   tab.click("Hide: Gore")
-  tab.type(field, "goree")
+  tab.type(warnings_field, "goree")
   expect tab.screen().contains("No theme has that name.")
-  tab.type(field, "gore")
+  tab.type(warnings_field, "gore")
   expect not tab.screen().contains("No theme has that name.")
   expect tab.texts(role(:option)) == ["Gore (already chosen)"]
 }
@@ -45,7 +43,7 @@ test "entering the same text twice chooses one theme, which is the one that it n
   for text in ambiguous_texts() {
     tab.store(:local, "reader", none)
     for _ in 0..2 {
-      tab.type(field, text)
+      tab.type(warnings_field, text)
       tab.press("enter")
     }
 
@@ -67,9 +65,9 @@ fn flag_death_and_hide_suicide() -> BrowserTab {
 test "deleting a typo leaves her warnings on, and a chip's × turns off just its own" {
   set_time_limit(120s)
   tab = flag_death_and_hide_suicide()
-  tab.type(field, "x")
+  tab.type(warnings_field, "x")
   for key in ["backspace", "backspace", "backspace", "delete"] { tab.press(key) }
-  expect tab.value(field) == ""
+  expect tab.value(warnings_field) == ""
   tab.reload()
   expect tab.attribute("Flag: Death", "aria-pressed") == "true"
   expect tab.attribute("Hide: Suicide", "aria-pressed") == "true"
@@ -88,7 +86,7 @@ test "whatever is in the field, no key that's pressed there changes a warning th
   tab = flag_death_and_hide_suicide()
   text = each("", "x", "suicide")
   for key in editing_keys {
-    tab.type(field, text)
+    tab.type(warnings_field, text)
     for _ in 0..3 { tab.press(key) }
     warnings = saved_reader(tab).warnings
     expect (key, warnings.get(:death), warnings.get(:suicide)) == (key, :flag, :hide)
@@ -98,7 +96,7 @@ test "whatever is in the field, no key that's pressed there changes a warning th
 test "the keyboard can still reach a chip's × and press it" {
   set_time_limit(120s)
   tab = flag_death_and_hide_suicide()
-  tab.press_in(field, "left")
+  tab.press_in(warnings_field, "left")
   expect tab.is_focused("Remove: Suicide")
   tab.press(each("enter", "space", "backspace", "delete"))
   expect saved_reader(tab).warnings.keys() == [:death]
@@ -112,13 +110,13 @@ fn lines(tab: BrowserTab) -> List<Text> {
 test "a warning that she typed and left is said not to be on, until she returns" {
   set_time_limit(120s)
   tab = open_tab("/warnings")
-  tab.type(field, "Infidelity")
+  tab.type(warnings_field, "Infidelity")
   tab.click(css("h1"))
   expect lines(tab) == [`"Infidelity" isn't on. Choose a theme from the list.`]
   expect saved_reader(tab).warnings.is_empty()
-  tab.click(field)
+  tab.click(warnings_field)
   expect lines(tab).is_empty()
-  pick(tab, field, "Infidelity")
+  pick(tab, warnings_field, "Infidelity")
   tab.click("Find")
   expect tab.texts(css("#matches > li:has(.warned) h3"))
     == ["A Contract for Spring", "The Glass Heiress"]
@@ -140,10 +138,10 @@ test "a theme that she typed in Avoiding and left is said not to be on, unless i
 }
 
 // The search keeps Find short, and so quick to draw.
-table Picker | label: Str                   | address: Str {
-  seek       | "Looking for"                | "/?search=hanyang"
-  avoid      | "Avoiding"                   | "/?search=hanyang"
-  warn       | "Any theme can be a warning" | "/warnings"
+table Picker | label: Str     | address: Str {
+  seek       | "Looking for"  | "/?search=hanyang"
+  avoid      | "Avoiding"     | "/?search=hanyang"
+  warn       | warnings_field | "/warnings"
 }
 
 type Exit = tab_key | shift_tab | click_elsewhere | escape_and_tab
@@ -258,10 +256,10 @@ test "Enter in an empty field chooses nothing" {
 test "Enter after an erased typo, or after a theme's name, turns on no other warning" {
   set_time_limit(120s)
   tab = open_tab("/warnings")
-  tab.type(field, "x")
+  tab.type(warnings_field, "x")
   for key in ["backspace", "enter"] { tab.press(key) }
   expect saved_reader(tab).warnings.keys() == []
-  tab.type(field, "Death")
+  tab.type(warnings_field, "Death")
   for _ in 0..2 { tab.press("enter") }
   expect saved_reader(tab).warnings.keys() == [:death]
 }
@@ -282,7 +280,7 @@ test "the arrow keys and Enter still choose a theme in an empty field" {
 
 test "Page Down in an empty field moves to a theme, which Enter then chooses" {
   tab = open_tab("/warnings")
-  tab.click(field)
+  tab.click(warnings_field)
   tab.press("pagedown")
   marked = tab.texts(css("[role=option][aria-selected=true]"))
   theme = Theme.all.first_where(it => marked == [it.label]) else panic("no theme is marked")
@@ -297,17 +295,17 @@ type Fidget = click | erase_a_name | spaces | hover | escape | leave_and_return 
 // Returns whether she has now moved to a theme with the arrow keys.
 fn fidget(tab: BrowserTab, step: Fidget, had_moved: Bool) -> Bool {
   match step {
-    :click => tab.click(field)
+    :click => tab.click(warnings_field)
     :erase_a_name => {
-      tab.type(field, "War")
+      tab.type(warnings_field, "War")
       for _ in 0..3 { tab.press("backspace") }
     }
-    :spaces => tab.type(field, " \u{3000}")
+    :spaces => tab.type(warnings_field, " \u{3000}")
     :hover => if tab.is_visible(role(:option, "Fantasy")) { tab.hover(role(:option, "Fantasy")) }
-    :escape | :down | :up => tab.press_in(field, step.name)
+    :escape | :down | :up => tab.press_in(warnings_field, step.name)
     :leave_and_return => {
-      tab.press_in(field, "tab")
-      tab.click(field)
+      tab.press_in(warnings_field, "tab")
+      tab.click(warnings_field)
     }
   }
 
@@ -321,7 +319,7 @@ test "with no text, Enter turns on only a warning that she has moved to with the
   for second in Fidget.all {
     has_moved = fidget(tab, second, fidget(tab, first, false))
     marked = tab.texts(css("[role=option][aria-selected=true]"))
-    tab.press_in(field, "enter")
+    tab.press_in(warnings_field, "enter")
     expected = Theme.all.filter(theme => has_moved and marked.has(theme.label))
     expect (second, saved_reader(tab).warnings.keys()) == (second, expected)
     tab.store(:local, "reader", none)

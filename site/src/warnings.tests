@@ -1,18 +1,16 @@
 import json
 import test_tabs { BrowserTab, css, open_blank_tab, open_tab, role }
 import ./browsing {
-  accept_samples, count_of, matches, on_card, pick, read_to, saved_reader, watch_for,
+  accept_samples, clear_filter, count_of, matches, on_card, open_with, pick, read_to, save_unheard,
+  saved_reader, warnings_field, watch_for,
 }
 import ./reader { Reader }
 
 with test_tabs
 
-fn open_warned(address: Str, about: [Theme], response: Response) -> BrowserTab {
-  tab = open_blank_tab()
-  warned = Reader { warnings: Map.of(about, theme => (theme, response)) }
-  tab.store(:local, "reader", json.encode(warned))
-  tab.visit(address)
-  tab
+// The text of a save that has just these warnings.
+fn warned_of(about: [Theme], response: Response) -> Text {
+  json.encode(Reader { warnings: Map.of(about, theme => (theme, response)) })
 }
 
 test "a warning has a count only once it's on" {
@@ -57,7 +55,7 @@ test "avoiding says that it doesn't look ahead, and a warning makes it do so" {
   pick(tab, "Avoiding", "Love triangle")
   expect matches(tab).size == 24
   tab.click("turn on a warning")
-  pick(tab, "Any theme can be a warning", "Love triangle")
+  pick(tab, warnings_field, "Love triangle")
   expect tab.is_visible("In 3 series, hidden since you're avoiding Love triangle")
   tab.click("Find")
   expect matches(tab).size == 21
@@ -72,7 +70,7 @@ test "she's told if her warnings were lost with a damaged save" {
 
 test "hiding Betrayal hides every series that ever has it, or has Infidelity" {
   set_time_limit(120s)
-  tab = open_warned("/", [:betrayal], :hide)
+  tab = open_with(warned_of([:betrayal], :hide), "/")
   tab.click("8 left out, and why")
   expect tab.texts(css("#left-out dt")) == [
     "The Ninth Tail", "Rank F Janitor", "The King's Taster", "Plum Blossom Blade",
@@ -83,7 +81,7 @@ test "hiding Betrayal hides every series that ever has it, or has Infidelity" {
 test "a series has all its flags as a match, as a near miss, on its page and as a similar one" {
   set_time_limit(120s)
   both: List<Text> = ["Death and Betrayal, somewhere in the run"]
-  tab = open_warned("/", [:death, :illness, :betrayal], :flag)
+  tab = open_with(warned_of([:death, :illness, :betrayal], :flag), "/")
   expect on_card(tab, "royal-taster", ".warned") == both
   tab.click("Look for Period drama")
   tab.click("Look for Comedy")
@@ -96,18 +94,18 @@ test "a series has all its flags as a match, as a near miss, on its page and as 
 
 test "a hidden series isn't offered as a similar one" {
   response = each(Response.flag, Response.hide)
-  tab = open_warned("/series/apartment-404", [:betrayal], response)
+  tab = open_with(warned_of([:betrayal], response), "/series/apartment-404")
   expect tab.texts(css("#similar h3")).has("The Ninth Tail") == (response == :flag)
 }
 
 test "every warning that's on has a row, where it can be changed" {
-  labels = open_warned("/warnings", Theme.all, :flag).texts(css(".setting b"))
+  labels = open_with(warned_of(Theme.all, :flag), "/warnings").texts(css(".setting b"))
   for theme in Theme.all { expect labels.has(theme.label) }
 }
 
 test "no other control turns a warning or a heads-up on or off" {
   set_time_limit(120s)
-  tab = open_warned("/warnings", [:death], :hide)
+  tab = open_with(warned_of([:death], :hide), "/warnings")
   tab.click("Heads-up: Death")
   tab.click("My shelf")
   accept_samples(tab)
@@ -120,7 +118,7 @@ test "no other control turns a warning or a heads-up on or off" {
   tab.click("Avoid Death")
   tab.click("Avoid Abuse")
   tab.type("Free episodes left", "5")
-  tab.click("Only if the free episodes are clear")
+  tab.click(clear_filter)
   tab.click("Clear filters")
   saved = saved_reader(tab)
   expect saved.warnings.keys() == [:death] and saved.warnings.get(:death) == :hide
@@ -129,7 +127,9 @@ test "no other control turns a warning or a heads-up on or off" {
 
 test "a tab that missed a new warning doesn't save over it" {
   tab = open_tab("/series/cat-landlord")
-  tab.store(:local, "reader", `{"warnings":[["death","flag"]]}`, is_heard: false)
+  var newer = Reader {}
+  newer.add_warning(:death)
+  save_unheard(tab, newer)
   tab.click("I finished episode 1")
   tab.reload()
   expect tab.texts(css(".about .warned")) == ["Death, somewhere in the run"]
@@ -143,7 +143,7 @@ fn notes_under(tab: BrowserTab, theme: Theme) -> List<Text> {
 
 test "a broader flag isn't said to cover a theme that she avoids" {
   set_time_limit(120s)
-  tab = open_warned("/", [:death], :flag)
+  tab = open_with(warned_of([:death], :flag), "/")
   pick(tab, "Avoiding", "Animal death")
   expect matches(tab).size == 24
   tab.click("Warnings")
@@ -156,7 +156,7 @@ test "a broader flag isn't said to cover a theme that she avoids" {
 
 test "a theme that she avoids through a broader one is covered once a warning hides it" {
   set_time_limit(120s)
-  tab = open_warned("/", [:death], :flag)
+  tab = open_with(warned_of([:death], :flag), "/")
   tab.click("Avoid Violence")
   tab.click("Warnings")
   expect notes_under(tab, :murder) == [only_so_far, only_so_far]
@@ -188,7 +188,7 @@ test "a heads-up is off at first, is kept between Flag and Hide, and goes with i
 
 test "a heads-up doesn't spread to a broader or narrower warning, or change its own" {
   set_time_limit(120s)
-  tab = open_warned("/warnings", [:deception, :betrayal, :infidelity], :hide)
+  tab = open_with(warned_of([:deception, :betrayal, :infidelity], :hide), "/warnings")
   before = saved_reader(tab)
   tab.click("Heads-up: Betrayal")
   expect saved_reader(tab) == Reader { ..before, heads_ups: Set.of([Theme.betrayal]) }
@@ -199,7 +199,7 @@ test "a heads-up doesn't spread to a broader or narrower warning, or change its 
 
 test "hiding or avoiding Death leaves out the stories about the dead, but not a mere ghost" {
   set_time_limit(120s)
-  tab = open_warned("/", [:death], :hide)
+  tab = open_with(warned_of([:death], :hide), "/")
   expect matches(tab).size == 14 and matches(tab)[0] == "The Ninth Tail"
   expect matches(tab).has("Dokkaebi Realty") and not matches(tab).has("Midnight Pojangmacha")
   tab.click("Warnings")
@@ -222,7 +222,7 @@ test "a heads-up doesn't call a story about the dead clear of Death" {
     expect on_card(tab, id, ".warned") == ["Death from episode 1, and it may recur"]
   }
 
-  tab.click("Only if the free episodes are clear")
+  tab.click(clear_filter)
   expect matches(tab).size == 21
   tab.click("3 left out, and why")
   expect tab.texts(css("#left-out dt"))

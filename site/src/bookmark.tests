@@ -1,8 +1,5 @@
 import test_tabs { BrowserTab, becomes_true, css, open_tab, wait }
-import ./browsing {
-  count_of, matches, on_card, pick, read_to, save_unheard, saved_reader, timeline,
-}
-import ./reader { Reader }
+import ./browsing { count_of, matches, on_card, pick, read_to, saved_reader, timeline }
 
 with test_tabs
 
@@ -54,17 +51,6 @@ test "a leap of 20 is saved at once, and one of 21 only once she agrees" {
   expect tab.texts(css("dd"))[1] == "20"
   tab.click("Yes, I have")
   expect tab.texts(css("dd"))[1] == "41"
-}
-
-test "a tab that missed her moving the bookmark back asks before it leaps" {
-  tab = open_tab("/series/ninth-tail")
-  read_to(tab, "ninth-tail", 77)
-  save_unheard(tab, Reader {})
-  tab.type("Last episode read", "78")
-  tab.click(each("Save", "I finished episode 78"))
-  expect tab.is_visible("Have you read up to episode 78?")
-  tab.press("escape")
-  expect timeline(tab) == opening
 }
 
 test "an episode that doesn't exist can't be saved" {

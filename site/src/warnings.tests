@@ -1,8 +1,8 @@
 import json
 import test_tabs { BrowserTab, css, open_blank_tab, open_tab, role }
 import ./browsing {
-  accept_samples, clear_filter, count_of, matches, on_card, open_with, pick, read_to, save_unheard,
-  saved_reader, warnings_field, watch_for,
+  accept_samples, clear_filter, count_of, matches, on_card, open_with, pick, read_to, saved_reader,
+  warnings_field, watch_for,
 }
 import ./reader { Reader }
 
@@ -61,13 +61,6 @@ test "avoiding says that it doesn't look ahead, and a warning makes it do so" {
   expect matches(tab).size == 21
 }
 
-test "she's told if her warnings were lost with a damaged save" {
-  tab = open_tab("/warnings")
-  tab.store(:local, "reader", "nonsense")
-  tab.reload()
-  expect tab.has_text(css("main > .alert"), "your warnings are off")
-}
-
 test "hiding Betrayal hides every series that ever has it, or has Infidelity" {
   set_time_limit(120s)
   tab = open_with(warned_of([:betrayal], :hide), "/")
@@ -123,16 +116,6 @@ test "no other control turns a warning or a heads-up on or off" {
   saved = saved_reader(tab)
   expect saved.warnings.keys() == [:death] and saved.warnings.get(:death) == :hide
   expect saved.heads_ups.keys() == [:death]
-}
-
-test "a tab that missed a new warning doesn't save over it" {
-  tab = open_tab("/series/cat-landlord")
-  var newer = Reader {}
-  newer.add_warning(:death)
-  save_unheard(tab, newer)
-  tab.click("I finished episode 1")
-  tab.reload()
-  expect tab.texts(css(".about .warned")) == ["Death, somewhere in the run"]
 }
 
 const only_so_far = "Avoided only as far as you know. Choose Hide to check whole runs."

@@ -1,4 +1,8 @@
 // Steps and questions that the page tests share.
+//
+// Many page tests begin with `set_time_limit(120s)`. A run otherwise gets 30 seconds, and one that
+// takes many steps or draws all of Find can come near that on a slow or busy machine. Stet wants
+// the line in the test itself, with a literal, so it can't be shared from here.
 import json
 import test_tabs { BrowserTab, css, open_blank_tab, role }
 import ./reader { Reader }

@@ -1,6 +1,6 @@
 import ./explain
+import ./made_up { story }
 import ./reader { Reader }
-import ./samples { story }
 import ./series { Series }
 import ./themes { Theme }
 
@@ -11,7 +11,8 @@ fn lines_for(one: Series, bookmark: Progress, friend_at: Progress) -> List<Text>
   [explain.friend_knows(talk), explain.keep_quiet(talk), explain.next_surprise(talk)]
 }
 
-// The ticket's rule and rule 1, an episode at a time. It's kept apart from the code on purpose.
+// The three lines under "Talking to a friend" in README.md, worked out an episode at a time. It's
+// kept apart from the code on purpose.
 fn model(tags: [(Theme, Episode)], episodes: Int, bookmark: Int, friend_at: Int) -> List<Text> {
   var known = List<Theme>(), unmet = List<Theme>(), surprises = List<Int>(), seen_to = 0
   for episode in 1..=episodes {

@@ -1,5 +1,5 @@
+import ./made_up { story }
 import ./reader { Bookmark }
-import ./samples { story }
 
 fn verdict(reader: Reader) -> Objection? {
   fox = story("fox", [(:gumiho, 1), (:murder, 20), (:animal_death, 39)])

@@ -1,12 +1,13 @@
 import test_tabs { BrowserTab, css, open_blank_tab, open_tab }
 import ./browsing { matches, on_card, read_to, watch_for }
 import ./explain
+import ./made_up { story }
 import ./outline { covers }
 import ./reader { Reader }
-import ./samples { story }
 import ./themes { Theme }
 
-// The ticket's rule, an episode at a time. It's kept apart from the code on purpose.
+// The three lines under "Heads-ups" in README.md, worked out an episode at a time. It's kept apart
+// from the code on purpose.
 fn model(tags: [(Theme, Episode)], episodes: Int, free: Int, bookmark: Int) -> List<Text> {
   deaths = tags.filter(tag => covers(:death, tag.0)).map(tag => Int(tag.1))
   first = deaths.min() else return []

@@ -1,4 +1,4 @@
-import ./samples { story }
+import ./made_up { story }
 
 test "moving a bookmark keeps her opinion, and moving it to 0 clears both" {
   var reader = Reader {}

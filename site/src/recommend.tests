@@ -1,6 +1,6 @@
+import ./made_up { story }
 import ./outline { covers }
 import ./reader { Bookmark }
-import ./samples { story }
 import ./series { Episode }
 
 fn catalog() -> List<Series> {

@@ -1,10 +1,10 @@
 // The search, on the real catalog, since it's the blurbs that could mislead it.
 import ./catalog
 import ./cover_art { art_for }
+import ./made_up { story }
 import ./outline { covers }
 import ./reader { Reader }
 import ./recommend { recommend }
-import ./samples { story }
 import ./series { Series }
 import ./themes { Theme }
 

@@ -1,4 +1,4 @@
-import ./samples { story }
+import ./made_up { story }
 
 fn diner() -> Series {
   story("Diner", [(:betrayal, 20), (:ghosts, 3), (:food, 1), (:pets, 4), (:animal_death, 39)])

@@ -1,5 +1,5 @@
+import ./made_up { story }
 import ./outline { covers }
-import ./samples { story }
 
 test "reaching a murder in a series that she loves earns a heist nothing" {
   stories = [story("Palace", [(:food, 1), (:murder, 29)]), story("Job", [(:food, 1), (:heist, 1)])]

@@ -3,9 +3,18 @@ import { spawn } from "node:child_process";
 import { once } from "node:events";
 import fs from "node:fs";
 import http from "node:http";
+import os from "node:os";
 import path from "node:path";
+import * as inPageSteps from "./in_page.mjs";
 
 const contentTypes = { ".html": "text/html", ".js": "text/javascript", ".svg": "image/svg+xml" };
+
+// Returns a new folder, which is removed when the script ends.
+export function scratchFolder() {
+  const folder = fs.mkdtempSync(`${os.tmpdir()}/comics-test-`);
+  process.on("exit", () => fs.rmSync(folder, { recursive: true, force: true, maxRetries: 10 }));
+  return folder;
+}
 
 function findChromium() {
   const names = ["chromium", "chromium-browser", "google-chrome"];
@@ -50,15 +59,15 @@ function connect(chromium) {
     });
 }
 
-// Calls `use` with a tab of a new browser, which keeps its files in the folder `profile`.
-export async function withTab(profile, use) {
+// Calls `use` with a tab of a new browser.
+export async function withTab(use) {
   const flags = [
     "--headless",
     "--disable-gpu",
     "--disable-background-networking",
     "--disable-back-forward-cache",
     "--remote-debugging-pipe",
-    `--user-data-dir=${profile}`,
+    `--user-data-dir=${scratchFolder()}`,
     ...(process.env.STET_NO_BROWSER_SANDBOX === "1" ? ["--no-sandbox"] : []), // As `stet` does.
     "about:blank",
   ];
@@ -82,9 +91,10 @@ export async function withTab(profile, use) {
       // The browser's own setting, which a media query's rem follows too.
       setFontSize: (standard) => send("Page.setFontSizes", { fontSizes: { standard } }, sessionId),
 
-      // The function runs in the page, so it can use only its arguments.
+      // The function runs in the page, so it can use only its arguments and in_page.mjs.
       async run(inPage, ...args) {
-        const expression = `(${inPage})(...${JSON.stringify(args)})`;
+        const steps = Object.values(inPageSteps).join("\n");
+        const expression = `(() => { ${steps}; return (${inPage})(...${JSON.stringify(args)}) })()`;
         const options = { expression, awaitPromise: true, returnByValue: true };
         const { result, exceptionDetails } = await send("Runtime.evaluate", options, sessionId);
         if (exceptionDetails) throw new Error(result.description);
@@ -95,4 +105,12 @@ export async function withTab(profile, use) {
     chromium.stdio[3].end(); // It quits when its pipe is closed.
     await ended;
   }
+}
+
+// Loads an address afresh as this reader, who is written just as the page saves one.
+export async function openAs(tab, reader, site, address) {
+  // Storage can only be set from the site itself.
+  if ((await tab.run(() => location.origin)) !== site) await tab.visit(`${site}/icon.svg`);
+  await tab.run((text) => localStorage.setItem("reader", text), JSON.stringify(reader));
+  await tab.visit(site + address);
 }

@@ -2,9 +2,8 @@
 // With large text on a phone, every button can be read whole and pressed, and nothing scrolls
 // sideways. This is a script because a page test can't set the browser's font size.
 import assert from "node:assert/strict";
-import fs from "node:fs";
-import os from "node:os";
-import { serve, withTab } from "./chromium.mjs";
+import { openAs, serve, withTab } from "./chromium.mjs";
+import { clickAll, nextFrame, proposeLeap, type, waitUntil } from "./in_page.mjs";
 
 const atTwenty = {
   shelf: { "royal-taster": { episode: 20 } },
@@ -28,12 +27,9 @@ const crowded = {
 
 // Runs in the page. Waits until something matches, and has stopped moving.
 async function waitFor(selector) {
-  const deadline = Date.now() + 60_000;
-  while (!document.querySelector(selector)) {
-    if (Date.now() > deadline) throw new Error(`${location.pathname} never showed ${selector}`);
-    await new Promise(requestAnimationFrame);
-  }
-  for (const _ of [1, 2]) await new Promise(requestAnimationFrame);
+  await waitUntil(() => document.querySelector(selector), selector);
+  await nextFrame();
+  await nextFrame();
   for (const animation of document.getAnimations()) animation.finish();
 }
 
@@ -102,23 +98,8 @@ function faultsIn(scope) {
   return [...faults];
 }
 
-// Runs in the page, and returns whether there was anything to click.
-function clickAll(selector) {
-  const targets = [...document.querySelectorAll(selector)].reverse();
-  for (const target of targets) target.click();
-  return targets.length > 0;
-}
-
-// Runs in the page.
-function type(selector, text) {
-  const field = document.querySelector(selector);
-  field.value = text;
-  field.dispatchEvent(new Event("input", { bubbles: true }));
-}
-
 async function open(tab, reader, address) {
-  await tab.run((text) => localStorage.setItem("reader", text), JSON.stringify(reader));
-  await tab.visit(site + address);
+  await openAs(tab, reader, site, address);
   await tab.run(waitFor, "main :is(h1, h2)");
 }
 
@@ -161,9 +142,7 @@ async function tour(tab) {
   await look("a friend's lines", "#friend li");
 
   await open(tab, atTwenty, "/series/royal-taster");
-  await tab.run(type, "#episode", "94");
-  await tab.run(waitFor, "form button:enabled");
-  await tab.run(clickAll, "form button");
+  await tab.run(proposeLeap);
   await look("a leap's question", "dialog[open]", "dialog[open]");
 
   await open(tab, crowded, "/warnings");
@@ -184,12 +163,9 @@ async function tour(tab) {
 }
 
 const site = await serve(process.env.SITE);
-const profile = fs.mkdtempSync(`${os.tmpdir()}/large-text-`);
-process.on("exit", () => fs.rmSync(profile, { recursive: true, force: true, maxRetries: 10 }));
-await withTab(profile, async (tab) => {
+await withTab(async (tab) => {
   await tab.addTouchScreen();
   await tab.resize(390, 800);
-  await tab.visit(`${site}/icon.svg`); // Storage can only be set from the site itself.
   for (const size of [16, 20, 24, 28, 32]) {
     await tab.setFontSize(size);
     const faults = await tour(tab);

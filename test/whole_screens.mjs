@@ -6,12 +6,12 @@
 import assert from "node:assert/strict";
 import { execFileSync } from "node:child_process";
 import fs from "node:fs";
-import os from "node:os";
-import { serve, withTab } from "./chromium.mjs";
+import { openAs, scratchFolder, serve, withTab } from "./chromium.mjs";
+import { clickAll, lastEpisode, nextFrame, proposeLeap, type, waitUntil } from "./in_page.mjs";
 
 const openingEpisodes = 3;
 const at = (episode, opinion = "liked") => ({ episode, opinion });
-const newcomer = { shelf: {}, stances: {}, warnings: {}, min_free: 0 };
+const newcomer = { shelf: {}, stances: [], warnings: [], min_free: 0 };
 
 // Several bookmarks stop just short of a twist.
 const readers = {
@@ -26,18 +26,18 @@ const readers = {
       "encore": at(12, "dropped"),
       "dear-unit": at(42),
     },
-    stances: { food: "seek", suspense: "seek", betrayal: "avoid", violence: "avoid" },
+    stances: [["food", "seek"], ["suspense", "seek"], ["betrayal", "avoid"], ["violence", "avoid"]],
   },
   wary: {
     shelf: { "last-train": at(21), "cat-landlord": at(40, "loved") },
-    stances: { deception: "avoid", animal_death: "avoid" },
-    warnings: { death: "flag", abuse: "hide", infidelity: "flag" },
+    stances: [["deception", "avoid"], ["animal_death", "avoid"]],
+    warnings: [["death", "flag"], ["abuse", "hide"], ["infidelity", "flag"]],
     min_free: 8,
   },
   watchful: {
     ...newcomer,
     shelf: { "royal-taster": at(20), "last-train": at(30), "apartment-404": at(10) },
-    warnings: { violence: "flag", death: "flag", abuse: "hide", suicide: "flag" },
+    warnings: [["violence", "flag"], ["death", "flag"], ["abuse", "hide"], ["suicide", "flag"]],
     heads_ups: ["abuse", "death"],
     only_clear: true,
   },
@@ -55,7 +55,7 @@ const catalog = fs.readFileSync("site/src/catalog.stet", "utf8");
 
 function rewritten(reader, themesAhead) {
   const bookmarks = Object.entries(reader.shelf).map(([id, it]) => `("${id}", ${it.episode})`);
-  const warnings = Object.keys(reader.warnings).map((name) => `:${name}`);
+  const warnings = reader.warnings.map(([name]) => `:${name}`);
   const watched = (reader.heads_ups ?? []).map((name) => `:${name}`);
   assert(catalog.includes("fn tagged("), "catalog.stet no longer makes its series with `tagged`.");
   return `${catalog.replace("fn tagged(", "fn tagged_as_given(")}
@@ -113,15 +113,16 @@ async function snapshot(selector) {
       ...[...document.querySelectorAll(drawn)].map((element) => element.outerHTML),
     ].join("\n");
 
-  const deadline = Date.now() + 60_000;
   let seen;
-  for (let stillFrames = 0; stillFrames < 3; ) {
-    if (Date.now() > deadline) throw new Error(`${location.pathname} never settled on ${selector}`);
-    await new Promise(requestAnimationFrame);
+  let stillFrames = 0;
+  const isSettled = () => {
     const now = read();
     stillFrames = now === seen && document.querySelector(selector) ? stillFrames + 1 : 0;
     seen = now;
-  }
+    return stillFrames === 3;
+  };
+  await nextFrame();
+  await waitUntil(isSettled, `a still screen with ${selector}`);
 
   // The router's note goes inside a dialog, if one opens within a moment of following a link.
   seen = seen.replace(/<div style="[^"]*clip-path: inset\(50%\);"><\/div>(?=<\/dialog>)/, "");
@@ -145,37 +146,14 @@ async function followLink(href) {
   link.remove();
 
   // After many links in a row, the router takes a moment to change the address.
-  const deadline = Date.now() + 60_000;
-  while (location.href !== link.href) {
-    if (Date.now() > deadline) throw new Error(`The page never went to ${href}`);
-    await new Promise(requestAnimationFrame);
-  }
-}
-
-// Runs in the page, and returns whether there was anything to click. It goes from the bottom up, so
-// that opening one row doesn't move the next.
-function clickAll(selector) {
-  const targets = [...document.querySelectorAll(selector)].reverse();
-  for (const target of targets) target.click();
-  return targets.length > 0;
-}
-
-// Runs in the page. Asks to move the bookmark to the last episode.
-async function proposeLeap() {
-  const field = document.querySelector("#episode");
-  field.value = document.querySelector("[type=range]").max;
-  field.dispatchEvent(new Event("input", { bubbles: true }));
-  await new Promise(requestAnimationFrame);
-  field.form.requestSubmit();
+  await waitUntil(() => location.href === link.href, `the address ${href}`);
 }
 
 // Runs in the page. Returns the friend's panel as it's drawn for each episode that they could be at.
 async function askAboutFriends() {
-  const field = document.querySelector("#friend-episode");
   const panels = [];
-  for (let episode = 0; episode <= document.querySelector("[type=range]").max; episode += 1) {
-    field.value = episode;
-    field.dispatchEvent(new Event("input", { bubbles: true }));
+  for (let episode = 0; episode <= lastEpisode(); episode += 1) {
+    type("#friend-episode", episode);
     await scheduler.yield(); // Waiting for a whole frame each time would take too long.
     panels.push(document.querySelector("#friend").outerHTML);
   }
@@ -184,10 +162,7 @@ async function askAboutFriends() {
 
 // Loads the page afresh as this reader, and returns her shelf.
 async function openShelf(tab, site, reader) {
-  const [stances, warnings] = [reader.stances, reader.warnings].map(Object.entries);
-  const saved = JSON.stringify({ ...reader, stances, warnings });
-  await tab.run((text) => localStorage.setItem("reader", text), saved);
-  await tab.visit(`${site}/shelf`);
+  await openAs(tab, reader, site, "/shelf");
   await tab.run(stopPainting);
   return tab.run(snapshot, "main h1");
 }
@@ -201,7 +176,6 @@ async function tour(tab, site, reader) {
     await look(address, "main :is(h1, h2)");
   };
 
-  await tab.visit(`${site}/icon.svg`); // Storage can only be set from the site itself.
   screens.set("/shelf", await openShelf(tab, site, reader));
   await tab.resize(1280, 4000); // The tree draws only the rows that fit.
   await visit("/");
@@ -248,7 +222,7 @@ async function tour(tab, site, reader) {
     await look("/shelf with Undo offered", "[data-kind] button");
   }
 
-  const damaged = { ...reader, warnings: { werewolves: "flag", ...reader.warnings } };
+  const damaged = { ...reader, warnings: [["werewolves", "flag"], ...reader.warnings] };
   screens.set("/shelf from a damaged save", await openShelf(tab, site, damaged));
   assert(screens.get("/shelf from a damaged save").includes("Part of what"), "She wasn't told.");
   return screens;
@@ -278,14 +252,13 @@ async function check(tab, name, reader) {
   console.log(`${name}: ${real.size} screens are the same after each rewrite.`);
 }
 
-const scratch = fs.mkdtempSync(`${os.tmpdir()}/whole-screens-`);
-process.on("exit", () => fs.rmSync(scratch, { recursive: true, force: true, maxRetries: 10 }));
+const scratch = scratchFolder();
 for (const part of ["package.stet", "saved", "site"]) {
   const isSource = (file) => !/^site\/(tmp|dist|node_modules)/.test(file);
   fs.cpSync(part, `${scratch}/project/${part}`, { recursive: true, filter: isSource });
 }
 
 const realSite = await build("real", catalog);
-await withTab(`${scratch}/profile`, async (tab) => {
+await withTab(async (tab) => {
   for (const [name, reader] of Object.entries(readers)) await check(tab, name, reader);
 });

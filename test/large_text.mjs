@@ -2,6 +2,7 @@
 // With large text on a phone, every button can be read whole and pressed, and nothing scrolls
 // sideways. This is a script because a page test can't set the browser's font size.
 import assert from "node:assert/strict";
+import { isDeepStrictEqual } from "node:util";
 import { openAs, serve, withTab } from "./chromium.mjs";
 import { clickAll, nextFrame, proposeLeap, type, waitUntil } from "./in_page.mjs";
 
@@ -103,73 +104,103 @@ async function open(tab, reader, address) {
   await tab.run(waitFor, "main :is(h1, h2)");
 }
 
-async function checkShelf(tab, size) {
-  await open(tab, atTwenty, "/shelf");
-  assert.equal(await tab.run(() => getComputedStyle(document.documentElement).fontSize), `${size}px`);
-  const buttons = ["I finished episode 21", "Like it", "Love it", "Dropped it", "Remove"];
-  assert.deepEqual(await tab.run(buttonsInCard), buttons, `My shelf cuts off a button at ${size}px.`);
-  for (const address of ["/", "/shelf", "/warnings", "/series/royal-taster"]) {
-    await open(tab, atTwenty, address);
-    assert(!(await tab.run(scrollsSideways)), `${address} scrolls sideways at ${size}px.`);
-  }
+// Returns what's wrong with the part of the screen that's in `scope`, once `awaited` shows.
+async function look(tab, awaited, scope = "body") {
+  await tab.run(waitFor, awaited);
+  const sideways = (await tab.run(scrollsSideways)) ? ["it scrolls sideways"] : [];
+  return [...sideways, ...(await tab.run(faultsIn, scope))];
 }
 
-// Returns what's wrong on each screen, with each of its folds, lists and questions open in turn.
-async function tour(tab) {
-  const faults = [];
-  const look = async (name, awaited, scope = "body") => {
-    await tab.run(waitFor, awaited);
-    if (await tab.run(scrollsSideways)) faults.push(`${name}: it scrolls sideways`);
-    faults.push(...(await tab.run(faultsIn, scope)).map((fault) => `${name}: ${fault}`));
-  };
+// Each of these stops opens the page afresh, and returns what's wrong there.
 
-  for (const [who, reader] of Object.entries({ newcomer: {}, crowded })) {
-    for (const address of ["/", "/series/plum-blossom-blade", "/warnings", "/shelf"]) {
+async function everyScreen(tab) {
+  const visits = [
+    ["newcomer", {}, "plum-blossom-blade"],
+    ["crowded", crowded, "plum-blossom-blade"],
+    ["atTwenty", atTwenty, "royal-taster"],
+  ];
+  const faults = [];
+  for (const [who, reader, series] of visits) {
+    for (const address of ["/", `/series/${series}`, "/warnings", "/shelf"]) {
       await open(tab, reader, address);
       await tab.run(clickAll, "summary");
-      await look(`${address} (${who})`, "main");
+      faults.push(...(await look(tab, "main")).map((fault) => `${address} (${who}): ${fault}`));
     }
   }
-  await tab.run(clickAll, "article:first-of-type [aria-label^=Remove]");
-  await look("Undo", ".toast button", ".toast");
+  return faults;
+}
 
+// `look` can't tell that a button is missing, or has lost its episode.
+async function shelfButtons(tab) {
+  await open(tab, atTwenty, "/shelf");
+  const expected = ["I finished episode 21", "Like it", "Love it", "Dropped it", "Remove"];
+  const whole = await tab.run(buttonsInCard);
+  return isDeepStrictEqual(whole, expected) ? [] : [`the whole ones are ${whole.join(", ")}`];
+}
+
+async function undoOffer(tab) {
+  await open(tab, crowded, "/shelf");
+  await tab.run(clickAll, "article:first-of-type [aria-label^=Remove]");
+  return look(tab, ".toast button", ".toast");
+}
+
+async function samplesQuestion(tab) {
   await open(tab, {}, "/shelf");
   await tab.run(clickAll, ".empty button");
-  await look("the samples' question", "dialog[open]", "dialog[open]");
+  return look(tab, "dialog[open]", "dialog[open]");
+}
 
+async function friendsLines(tab) {
   await open(tab, crowded, "/series/midnight-pojangmacha");
   await tab.run(type, "#friend-episode", "8");
-  await look("a friend's lines", "#friend li");
+  return look(tab, "#friend li");
+}
 
+async function leapQuestion(tab) {
   await open(tab, atTwenty, "/series/royal-taster");
   await tab.run(proposeLeap);
-  await look("a leap's question", "dialog[open]", "dialog[open]");
+  return look(tab, "dialog[open]", "dialog[open]");
+}
 
+async function themesOffered(tab) {
   await open(tab, crowded, "/warnings");
   await tab.run(clickAll, "#warn");
-  await look("the themes offered", "[role=option]", ":has(> [role=listbox])");
+  return look(tab, "[role=option]", ":has(> [role=listbox])");
+}
 
+async function wrongAddress(tab) {
   await open(tab, {}, "/nowhere");
-  await look("/nowhere", "main");
+  return look(tab, "main");
+}
 
+async function themeTree(tab) {
   await tab.resize(390, 8000); // The tree draws only the rows that fit.
   await open(tab, crowded, "/");
   await tab.run(clickAll, ".unfold");
   do await tab.run(waitFor, "[role=treeitem]");
   while (await tab.run(clickAll, "[role=treeitem][aria-expanded=false]"));
-  await look("the tree of themes", "[data-theme=addiction]", "aside");
-  await tab.resize(390, 800);
-  return faults;
+  return look(tab, "[data-theme=addiction]", "aside");
 }
+
+// A new screen, fold or question needs a stop here.
+const tour = [
+  everyScreen, shelfButtons, undoOffer, samplesQuestion, friendsLines, leapQuestion, themesOffered,
+  wrongAddress, themeTree,
+];
 
 const site = await serve(process.env.SITE);
 await withTab(async (tab) => {
   await tab.addTouchScreen();
-  await tab.resize(390, 800);
   for (const size of [16, 20, 24, 28, 32]) {
     await tab.setFontSize(size);
-    const faults = await tour(tab);
+    const faults = [];
+    for (const stop of tour) {
+      await tab.resize(390, 800);
+      faults.push(...(await stop(tab)).map((fault) => `${stop.name}: ${fault}`));
+    }
     assert(faults.length === 0, `At ${size}px:\n${faults.join("\n")}`);
-    await checkShelf(tab, size);
+
+    // Otherwise a page that ignored the setting would pass.
+    assert.equal(await tab.run(() => getComputedStyle(document.documentElement).fontSize), `${size}px`);
   }
 });

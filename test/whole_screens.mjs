@@ -44,11 +44,11 @@ const readers = {
 };
 
 // Each is Stet code for the themes that come next in a series, in place of all its later tags.
-// Both leave the answers to her warnings as they were. Each theme begins as soon as it can without
-// changing either fact of a heads-up.
+// Both leave the answers to her warnings as they were: `set_off` has those that the real tags set
+// off. Each theme begins as soon as it can without changing either fact of a heads-up.
 const rewrites = {
   emptied: "set_off",
-  crowded: "Theme.all.filter(theme => not silent.any(warning => theme.implies(warning)))",
+  crowded: "Theme.all.filter(theme => warnings.all(it => set_off.has(it) or not theme.implies(it)))",
 };
 
 const catalog = fs.readFileSync("site/src/catalog.stet", "utf8");
@@ -68,8 +68,6 @@ fn tagged(take listing: Listing, tags: [(Theme, Episode)]) -> Series {
   if last_known >= listing.episodes { return tagged_as_given(listing, tags) }
 
   set_off = warnings.filter(warning => tags.any(tag => tag.0.implies(warning)))
-  silent = warnings.filter(warning => not set_off.has(warning))
-  _ = silent
   stretch_end = bookmark / 10 * 10 + 10
   not_coming = watched.filter(warning => {
     not tags.any(tag => tag.0.implies(warning) and last_known < tag.1 <= stretch_end)
@@ -167,65 +165,109 @@ async function openShelf(tab, site, reader) {
   return tab.run(snapshot, "main h1");
 }
 
-// Returns each screen that she can see without reading on or changing a warning, by name.
-async function tour(tab, site, reader) {
-  const screens = new Map();
-  const look = async (name, selector) => screens.set(name, await tab.run(snapshot, selector));
-  const visit = async (address) => {
-    await tab.run(followLink, address);
-    await look(address, "main :is(h1, h2)");
-  };
+// One reader's way through one site, with the HTML of each screen that she has seen, by name.
+class Tour {
+  screens = new Map();
 
-  screens.set("/shelf", await openShelf(tab, site, reader));
-  await tab.resize(1280, 4000); // The tree draws only the rows that fit.
-  await visit("/");
-  assert(!screens.get("/").includes("couldn't be read"), "The page couldn't read this reader.");
-  const seriesPages = new Set(screens.get("/").match(/\/series\/[\w-]+/g));
-  assert.equal(seriesPages.size, 24);
-  while (await tab.run(clickAll, "[role=treeitem][aria-expanded=false]")) {
-    await look("/ with the tree open", "[role=treeitem][aria-expanded=true]");
+  constructor(tab, site, reader) {
+    Object.assign(this, { tab, site, reader });
   }
-  await look("/ with the tree open", "[data-theme=addiction]");
 
-  await tab.resize(1280, 800);
-  await visit("/warnings");
-  await tab.run(clickAll, "#warn");
-  await look("/warnings with the themes offered", "[role=option]");
+  async look(name, selector) {
+    this.screens.set(name, await this.tab.run(snapshot, selector));
+  }
 
-  // A newcomer opens every series. The others open their own, and one that they haven't begun.
-  const ownPages = [...Object.keys(reader.shelf), "glass-heiress"].map((id) => `/series/${id}`);
-  for (const address of reader === newcomer ? seriesPages : ownPages) {
-    await visit(address);
-    if (!reader.shelf[address.replace("/series/", "")]) continue;
-    const panels = await tab.run(askAboutFriends);
+  async visit(address) {
+    await this.tab.run(followLink, address);
+    await this.look(address, "main :is(h1, h2)");
+  }
+
+  click(selector) {
+    return this.tab.run(clickAll, selector);
+  }
+}
+
+async function findWithTreeOpen(tour) {
+  await tour.tab.resize(1280, 4000); // The tree draws only the rows that fit.
+  await tour.visit("/");
+  assert(!tour.screens.get("/").includes("couldn't be read"), "The page couldn't read this reader.");
+  while (await tour.click("[role=treeitem][aria-expanded=false]")) {
+    await tour.look("/ with the tree open", "[role=treeitem][aria-expanded=true]");
+  }
+  await tour.look("/ with the tree open", "[data-theme=addiction]");
+  await tour.tab.resize(1280, 800);
+}
+
+async function warningsWithThemesOffered(tour) {
+  await tour.visit("/warnings");
+  await tour.click("#warn");
+  await tour.look("/warnings with the themes offered", "[role=option]");
+}
+
+// A newcomer opens every series on Find. The others open their own, and one that they haven't begun.
+async function seriesPages(tour) {
+  const everyPage = new Set(tour.screens.get("/").match(/\/series\/[\w-]+/g));
+  assert.equal(everyPage.size, 24);
+  const ownPages = [...Object.keys(tour.reader.shelf), "glass-heiress"].map((id) => `/series/${id}`);
+  for (const address of tour.reader === newcomer ? everyPage : ownPages) {
+    await tour.visit(address);
+    if (!tour.reader.shelf[address.replace("/series/", "")]) continue;
+    const panels = await tour.tab.run(askAboutFriends);
     const isKeptUp = panels[0].includes("They know") && panels.at(-1).includes("No surprises");
     assert(isKeptUp, "The friend's panel was read before it was drawn.");
-    screens.set(`${address} with each friend`, panels.join("\n"));
+    tour.screens.set(`${address} with each friend`, panels.join("\n"));
   }
-  await visit("/series/glass-heiress");
-  await tab.run(proposeLeap);
-  await look("the question about a leap", "dialog[open]");
-  await tab.run(clickAll, "dialog [autofocus]");
-  await look("the leap declined", "body:not(:has(dialog[open]))");
+}
 
-  for (const order of ["most_free", "shortest", "title"]) await visit(`/?order=${order}`);
+async function leapDeclined(tour) {
+  await tour.visit("/series/glass-heiress");
+  await tour.tab.run(proposeLeap);
+  await tour.look("the question about a leap", "dialog[open]");
+  await tour.click("dialog [autofocus]");
+  await tour.look("the leap declined", "body:not(:has(dialog[open]))");
+}
+
+async function ordersAndSearches(tour) {
+  for (const order of ["most_free", "shortest", "title"]) await tour.visit(`/?order=${order}`);
   for (const words of ["betrayal", "death", "romance", "ghosts, mystery"]) {
-    await visit(`/?${new URLSearchParams({ search: words })}`);
+    await tour.visit(`/?${new URLSearchParams({ search: words })}`);
   }
-  await visit("/series/nothing");
-  await visit("/shelf");
-  if (reader === newcomer) {
-    await tab.run(clickAll, ".empty button");
-    await look("/shelf with the samples offered", "dialog[open]");
-  } else {
-    await tab.run(clickAll, "article:first-of-type [aria-label^=Remove]");
-    await look("/shelf with Undo offered", "[data-kind] button");
-  }
+}
 
+async function missingSeries(tour) {
+  await tour.visit("/series/nothing");
+}
+
+async function shelfOffers(tour) {
+  await tour.visit("/shelf");
+  if (tour.reader === newcomer) {
+    await tour.click(".empty button");
+    await tour.look("/shelf with the samples offered", "dialog[open]");
+  } else {
+    await tour.click("article:first-of-type [aria-label^=Remove]");
+    await tour.look("/shelf with Undo offered", "[data-kind] button");
+  }
+}
+
+async function damagedSave({ tab, site, reader, screens }) {
   const damaged = { ...reader, warnings: [["werewolves", "flag"], ...reader.warnings] };
-  screens.set("/shelf from a damaged save", await openShelf(tab, site, damaged));
-  assert(screens.get("/shelf from a damaged save").includes("Part of what"), "She wasn't told.");
-  return screens;
+  const shelf = await openShelf(tab, site, damaged);
+  assert(shelf.includes("Part of what"), "She wasn't told.");
+  screens.set("/shelf from a damaged save", shelf);
+}
+
+// A new screen needs a stop here. The last two change her save, so they have to stay last.
+const stops = [
+  findWithTreeOpen, warningsWithThemesOffered, seriesPages, leapDeclined, ordersAndSearches,
+  missingSeries, shelfOffers, damagedSave,
+];
+
+// Returns each screen that she can see without reading on or changing a warning, by name.
+async function screensFor(tab, site, reader) {
+  const tour = new Tour(tab, site, reader);
+  tour.screens.set("/shelf", await openShelf(tab, site, reader));
+  for (const stop of stops) await stop(tour);
+  return tour.screens;
 }
 
 function expectSame(real, other, where) {
@@ -237,12 +279,12 @@ function expectSame(real, other, where) {
 }
 
 async function check(tab, name, reader) {
-  const real = await tour(tab, realSite, reader);
+  const real = await screensFor(tab, realSite, reader);
   const readingOn = { ...reader, shelf: { "royal-taster": at(94) } };
   const realEnding = await openShelf(tab, realSite, readingOn);
   for (const [rewrite, themesAhead] of Object.entries(rewrites)) {
     const site = await build(`${name}-${rewrite}`, rewritten(reader, themesAhead));
-    for (const [screen, html] of await tour(tab, site, reader)) {
+    for (const [screen, html] of await screensFor(tab, site, reader)) {
       expectSame(real.get(screen), html, `at ${screen} (reader: ${name}, rewrite: ${rewrite})`);
     }
 

@@ -6,7 +6,8 @@
   --radius: 10px;
   --paper: light-dark(#faf6ee, #17151c);
   --panel: light-dark(#fff, #221f2a);
-  --ink: light-dark(#221c33, #4b455c);
+  --black-ink: #221c33; /* It stays dark in dark mode, as words on a highlight have to. */
+  --ink: light-dark(var(--black-ink), #4b455c);
   --highlight: #ffd23f;
   --seek: light-dark(#0b6b46, #7fe0b5);
   --seek-fill: light-dark(#d5f5e4, #143a2c);
@@ -48,12 +49,9 @@ h1, h2, h3 { font-weight: 800; letter-spacing: -0.02em }
 
 .tag.seek { color: var(--seek); background: var(--seek-fill) }
 
+/* A control with its label above it. */
 .field { display: grid; gap: 0.3rem; align-content: start; min-width: 0 }
-.field label { font-size: 0.875rem; font-weight: 700 }
-.field .multi-select input { flex: 1 1 2rem; width: 2rem; min-width: 2rem }
-.picker-seek .chip { color: var(--seek); background: var(--seek-fill) }
-.picker-avoid .chip { color: var(--avoid); background: var(--avoid-fill) }
-.picker-warn .chip { color: var(--warn); background: var(--warn-fill) }
+.bold-label { font-size: 0.875rem; font-weight: 700 }
 
 /* A screen that's one column. */
 .page { display: grid; grid-template-columns: minmax(0, 1fr); gap: 1.25rem; max-width: 66rem; margin-inline: auto }

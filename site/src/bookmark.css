@@ -1,5 +1,4 @@
 form { display: grid; gap: 0.35rem }
-label { font-size: 0.875rem; font-weight: 700 }
 .entry { display: grid; grid-template-columns: minmax(0, 1fr) 3.6rem auto; gap: 0.5rem; align-items: center }
 .entry input { width: 100%; min-width: 0; text-align: center }
 

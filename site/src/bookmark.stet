@@ -66,7 +66,7 @@ pub view BookmarkForm(glimpse: Glimpse) {
   }
 
   <form on.submit={save()}>
-    <label for="episode">"Last episode read"</label>
+    <label class="bold-label" for="episode">"Last episode read"</label>
     <div class="entry">
       <input
         type="range"

@@ -21,9 +21,9 @@ p { margin: 0 }
   top: 0.6rem;
   left: 0.6rem;
   padding: 0.05rem 0.5rem;
-  border: 2px solid #221c33;
+  border: 2px solid var(--black-ink);
   border-radius: 6px;
-  color: #221c33;
+  color: var(--black-ink);
   background: var(--highlight);
   font-size: 0.75rem;
   font-weight: 800;

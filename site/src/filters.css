@@ -8,7 +8,7 @@
 .caption { display: flex; align-items: baseline; justify-content: space-between }
 output { font-size: 0.875rem; font-weight: 800; line-height: 1 }
 input[type=range] { width: 100%; height: 2.2rem; margin: 0 }
-.only-clear { grid-column: 1 / -1; justify-self: start; font-size: 0.875rem; font-weight: 700 }
+.only-clear { grid-column: 1 / -1; justify-self: start }
 .alert { margin: 0 }
 .reach { grid-column: 1 / -1; max-width: none; margin: 0; color: var(--muted-foreground); font-size: 0.8rem }
 

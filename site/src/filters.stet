@@ -25,7 +25,7 @@ pub view Filters() {
     />
     <div class="field free">
       <div class="caption">
-        <label for="free">"Free episodes left"</label>
+        <label class="bold-label" for="free">"Free episodes left"</label>
         <output for="free">
           if @reader.min_free == 0 { "Any" } else { "{@reader.min_free}+" }
         </output>
@@ -40,7 +40,7 @@ pub view Filters() {
       />
     </div>
     if not @reader.heads_ups.is_empty() {
-      <label class="only-clear">
+      <label class="bold-label only-clear">
         <input
           type="checkbox"
           checked={@reader.only_clear}

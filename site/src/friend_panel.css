@@ -3,7 +3,6 @@ section { display: grid; grid-template-columns: 17.5rem minmax(0, 1fr); column-g
 h2 { margin: 0; font-size: 1.2rem }
 .ask { display: grid; gap: 0.6rem; align-self: start }
 .entry { display: grid; grid-template-columns: minmax(0, 1fr) 4.5rem; gap: 0.5rem; align-items: center }
-label { font-size: 0.875rem; font-weight: 700 }
 input { width: 100%; min-width: 0; text-align: center }
 
 p, ul { margin: 0 }

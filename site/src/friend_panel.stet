@@ -15,7 +15,7 @@ pub view FriendPanel(glimpse: Glimpse) {
     <div class="ask">
       <h2>"Talking to a friend"</h2>
       <div class="entry">
-        <label for="friend-episode">"Your friend's last episode"</label>
+        <label class="bold-label" for="friend-episode">"Your friend's last episode"</label>
         <input
           id="friend-episode"
           inputmode="numeric"

@@ -7,7 +7,7 @@ h2 a:hover { text-decoration: underline }
 progress { width: 100% }
 .place { margin: 0; font-size: 0.85rem }
 .row { justify-content: center; margin-top: 1rem }
-.new { color: #221c33; background: var(--highlight); animation: pop 0.35s }
+.new { color: var(--black-ink); background: var(--highlight); animation: pop 0.35s }
 
 @keyframes pop { from { scale: 1.5; opacity: 0 } }
 

@@ -29,7 +29,7 @@ pub view ThemePicker(
   }
 
   <div class="field picker-{id}">
-    <label for={id}>{label}</label>
+    <label class="bold-label" for={id}>{label}</label>
     <MultiSelect
       id={id}
       placeholder={if chosen.is_empty() { "e.g. {example.label}" }}

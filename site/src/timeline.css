@@ -43,14 +43,14 @@ li:nth-child(4n + 4) .bar { background: #f2566f }
   place-items: center;
   max-width: none;
   margin: 0;
-  background: repeating-linear-gradient(-45deg, #221c33 0 9px, #332b4c 9px 18px);
+  background: repeating-linear-gradient(-45deg, var(--black-ink) 0 9px, #332b4c 9px 18px);
 }
 
 .seal span {
   max-width: 90%;
   padding: 0.25rem 0.5rem;
   border-radius: 4px;
-  color: #221c33;
+  color: var(--black-ink);
   background: var(--highlight);
   font-size: 0.8rem;
   font-weight: 800;

@@ -11,7 +11,7 @@ section { padding: 0.5rem 1.1rem 0.75rem }
 small { color: var(--muted-foreground) }
 
 .heads-up { grid-column: 2; margin: 0; padding-bottom: 0.5rem; font-size: 0.875rem }
-.on[aria-pressed=true] { color: #221c33; background: var(--highlight) }
+.on[aria-pressed=true] { color: var(--black-ink); background: var(--highlight) }
 
 @media (width < 21rem) {
   section { padding-inline: var(--gutter) }

@@ -18,7 +18,7 @@ mark {
   margin-top: 0.15em;
   padding: 0 0.25em 0.05em;
   border-radius: 4px;
-  color: #221c33;
+  color: var(--black-ink);
   background: var(--highlight);
   rotate: -1.5deg;
 }
@@ -26,7 +26,7 @@ mark {
 hgroup p { max-width: 31rem; margin: 0.9rem 0 0; color: #fff; font-size: 1rem }
 hgroup a { color: inherit; text-decoration: underline }
 
-.demo { display: grid; gap: 0.3rem; padding: 0.7rem 1rem 0.9rem; box-shadow: 5px 5px 0 #221c33; font-size: 0.875rem }
+.demo { display: grid; gap: 0.3rem; padding: 0.7rem 1rem 0.9rem; box-shadow: 5px 5px 0 var(--black-ink); font-size: 0.875rem }
 .demo p { margin: 0 }
 label { display: grid; grid-template-columns: 9.1rem minmax(0, 1fr); gap: 0; align-items: center; color: var(--primary-text) }
 label span { grid-area: 1 / 1; white-space: nowrap }

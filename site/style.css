@@ -21,12 +21,12 @@ body { background: var(--paper) }
 h1, h2, h3 { font-weight: 800; letter-spacing: -0.02em }
 
 .shell > header {
-  padding-inline: max(clamp(1rem, 3vw, 2rem), 50% - 40rem);
+  padding-inline: var(--gutter, max(clamp(1rem, 3vw, 2rem), 50% - 40rem));
   border-bottom: 2px solid var(--ink);
   background: var(--panel);
 }
 
-.shell > main { width: 100%; max-width: 84rem; margin-inline: auto; padding: 1.5rem clamp(1rem, 3vw, 2rem) 4rem }
+.shell > main { width: 100%; max-width: 84rem; margin-inline: auto; padding: 1.5rem var(--gutter, clamp(1rem, 3vw, 2rem)) 4rem }
 .shell > main > .alert { margin-bottom: 1rem }
 .brand { font-weight: 800; letter-spacing: -0.02em }
 
@@ -58,11 +58,15 @@ h1, h2, h3 { font-weight: 800; letter-spacing: -0.02em }
 .page h1 { margin: 0; font-size: clamp(1.6rem, 3vw, 2.2rem); line-height: 1.1 }
 .page > hgroup p { max-width: 44rem; margin-top: 0.5rem; font-size: 1rem }
 
-/* With large text a phone is under 21rem wide. Side margins then stop growing with the text, and what
-   was side by side is stacked or wraps, here and in each part's own styles. */
+/* A cramped screen is one under 21rem wide, as a phone is with large text. Two things change there.
+
+   Side padding stops growing with the text. A part writes its own as `var(--gutter, 1rem)`, which
+   is 1rem everywhere else, since only a cramped screen sets --gutter.
+
+   What was side by side is stacked or wraps. A part that needs that ends its styles with this same
+   query, because a query can't take its width from a variable. The rules here are for Stet's look. */
 @media (width < 21rem) {
   :root { --gutter: 12px }
-  .shell > header, .shell > main { padding-inline: var(--gutter) }
   h1, h2, h3 { overflow-wrap: anywhere }
   button:where(:not(.link)), .button { max-width: 100%; padding-inline: var(--gutter); white-space: normal; text-wrap: balance }
   .empty, dialog, .toast { padding-inline: var(--gutter) }

@@ -9,7 +9,7 @@
 
 .cards:empty { display: none }
 .panel { position: relative; display: flex; flex-direction: column; margin: 0; overflow: hidden }
-.body { display: flex; flex: 1; flex-direction: column; gap: 0.6rem; padding: 0.85rem 0.95rem 1rem }
+.body { display: flex; flex: 1; flex-direction: column; gap: 0.6rem; padding: 0.85rem var(--gutter, 0.95rem) 1rem }
 h3 { margin: 0; font-size: 1.1rem; line-height: 1.25 }
 p { margin: 0 }
 .byline { color: var(--muted-foreground); font-size: 0.8rem }
@@ -39,7 +39,8 @@ h3 a::after { content: ""; position: absolute; inset: 0; z-index: 1 }
 .panel:has(a:focus-visible) { outline: 3px solid var(--primary); outline-offset: 2px }
 
 /* On a phone the cover is small and sits beside the title, so that two whole cards fit. Large text
-   leaves no room for that. */
+   leaves no room for that. This reaches down to 20rem, and not the 21rem at which other parts stack,
+   so that a phone of 320 pixels keeps the small covers at the usual size of text. */
 @media (20rem <= width < 35rem) {
   .cards { gap: 0.75rem }
   .panel { display: grid; grid-template-columns: min(7.5rem, 120px) minmax(0, 1fr); gap: 0.4rem 0.75rem; padding: 0.7rem }
@@ -48,8 +49,4 @@ h3 a::after { content: ""; position: absolute; inset: 0; z-index: 1 }
   .body > :global(*) { grid-column: 1 / -1 }
   .body > :is(hgroup, .free) { grid-column: 2 }
   .free { position: static; place-self: start }
-}
-
-@media (width < 21rem) {
-  .body { padding-inline: var(--gutter) }
 }

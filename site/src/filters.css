@@ -13,7 +13,7 @@ input[type=range] { width: 100%; height: 2.2rem; margin: 0 }
 .reach { grid-column: 1 / -1; max-width: none; margin: 0; color: var(--muted-foreground); font-size: 0.8rem }
 
 @media (width < 62rem) {
-  .filters { grid-template-columns: 1fr 1fr; gap: 0.4rem 0.6rem; padding: 0.6rem 0.75rem }
+  .filters { grid-template-columns: 1fr 1fr; gap: 0.4rem 0.6rem; padding: 0.6rem var(--gutter, 0.75rem) }
   .free { grid-column: 1 / -1; grid-template-columns: 10.5rem minmax(0, 1fr); gap: 0.75rem; align-items: center }
 }
 
@@ -22,7 +22,7 @@ input[type=range] { width: 100%; height: 2.2rem; margin: 0 }
   .filters { grid-template-columns: minmax(0, 1fr) }
 }
 
+/* On a cramped screen (style.css), the slider goes under its label. */
 @media (width < 21rem) {
-  .filters { padding-inline: var(--gutter) }
   .free { grid-template-columns: minmax(0, 1fr); gap: 0 }
 }

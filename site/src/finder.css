@@ -20,6 +20,7 @@ aside p { margin: 0.1rem 0.5rem 0.5rem; color: var(--muted-foreground); font-siz
   .unfold { display: flex; justify-content: space-between; width: 100%; font-weight: 700 }
 }
 
+/* On a cramped screen (style.css), "Clear filters" may go under the total. */
 @media (width < 21rem) {
   .total { flex-wrap: wrap }
 }

@@ -1,5 +1,5 @@
 /* The answer begins where the timeline's words do, in the panel above it. */
-section { display: grid; grid-template-columns: 17.5rem minmax(0, 1fr); column-gap: 3.75rem; align-items: center; padding: 1.1rem 1.25rem 1.35rem }
+section { display: grid; grid-template-columns: 17.5rem minmax(0, 1fr); column-gap: 3.75rem; align-items: center; padding: 1.1rem var(--gutter, 1.25rem) 1.35rem }
 h2 { margin: 0; font-size: 1.2rem }
 .ask { display: grid; gap: 0.6rem; align-self: start }
 .entry { display: grid; grid-template-columns: minmax(0, 1fr) 4.5rem; gap: 0.5rem; align-items: center }
@@ -17,7 +17,7 @@ li :global(svg) { flex: none; margin-top: 0.2em; color: var(--muted-foreground) 
   p, ul { margin-top: 0.75rem }
 }
 
+/* On a cramped screen (style.css), the field goes under its label. */
 @media (width < 21rem) {
-  section { padding-inline: var(--gutter) }
   .entry { grid-template-columns: minmax(0, 1fr) }
 }

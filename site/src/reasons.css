@@ -31,14 +31,14 @@ li, .warned { display: flex; gap: 0.4rem; margin: 0 }
 /* Its border, weight and bell set it apart even where colors can't be told. */
 .coming { border: 2px solid; color: var(--avoid); background: var(--avoid-fill); font-size: 0.9rem; font-weight: 800 }
 
-details { padding: 0.25rem 1rem }
+details { padding: 0.25rem var(--gutter, 1rem) }
 summary { padding-block: 0.5rem; font-weight: 700 }
 dl { display: block; margin: 0 }
 dl > div { display: flex; flex-wrap: wrap; gap: 0 1rem; padding-block: 0.45rem; border-top: 1px solid var(--border) }
 dt { flex: 0 0 16rem; color: var(--foreground); font-weight: 600 }
 dd { margin: 0; color: var(--muted-foreground) }
 
+/* On a cramped screen (style.css), each reason goes under its title. */
 @media (width < 21rem) {
-  details { padding-inline: var(--gutter) }
   dt { flex-basis: 100% }
 }

@@ -69,7 +69,7 @@ li:nth-child(4n + 4) .bar { background: #f2566f }
 @media (width < 36rem) { .timeline { --names: 7.5rem; font-size: 0.875rem } }
 @keyframes appear { from { opacity: 0 } }
 
-/* Each bar goes under its name, and the seal under them all. */
+/* On a cramped screen (style.css), each bar goes under its name, and the seal under them all. */
 @media (width < 21rem) {
   li { grid-template-columns: minmax(0, 1fr) auto; margin-bottom: 0.4rem }
   .track { grid-column: 1 / -1; height: 0.5rem }

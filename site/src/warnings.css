@@ -1,5 +1,5 @@
 .families { display: grid; grid-template-columns: repeat(auto-fit, minmax(min(24rem, 100%), 1fr)); gap: 1.25rem }
-section { padding: 0.5rem 1.1rem 0.75rem }
+section { padding: 0.5rem var(--gutter, 1.1rem) 0.75rem }
 .others { grid-column: 1 / -1; padding-block: 0.9rem 1rem }
 .others .setting { margin-top: 0.5rem }
 
@@ -13,8 +13,8 @@ small { color: var(--muted-foreground) }
 .heads-up { grid-column: 2; margin: 0; padding-bottom: 0.5rem; font-size: 0.875rem }
 .on[aria-pressed=true] { color: var(--black-ink); background: var(--highlight) }
 
+/* On a cramped screen (style.css), a warning's buttons and switch go under its name. */
 @media (width < 21rem) {
-  section { padding-inline: var(--gutter) }
   .setting { grid-template: auto / minmax(0, 1fr); padding-bottom: 0.5rem }
   .heads-up { grid-column: 1; padding-block: 0.5rem 0 }
 }

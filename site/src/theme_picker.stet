@@ -15,16 +15,23 @@ pub view ThemePicker(
 ) {
   var typed = ""  // Without the spaces round it.
   var has_focus = false
+
+  // Text that she types and leaves looks as if it's on, so she's reminded unless it really is. The
+  // reminder has its words, and so its room, before it shows.
   live reminder = if @typed.is_empty() {
     ""
   } else {
     "\"{@typed}\" isn't on. Choose a theme from the list."
   }
 
+  live is_typed_on = chosen.any(theme => theme.label.equals_no_case_ascii(@typed))
+  live shows_reminder = not @has_focus and not @is_typed_on
+
   fn change(options: [Option]) {
-    changed = Theme.all.filter(theme => chosen.has(theme) != options.has(option_for(theme)))
+    wanted = options.filter_map(theme_in)
+    changed = Theme.all.filter(theme => chosen.has(theme) != wanted.has(theme))
     for theme in changed {
-      if options.has(option_for(theme)) { on.add(theme) } else { on.remove(theme) }
+      if wanted.has(theme) { on.add(theme) } else { on.remove(theme) }
     }
   }
 
@@ -41,36 +48,35 @@ pub view ThemePicker(
       on.blur={@has_focus = false}
       on.change={change(value)}
       on.keydown={
+        // MultiSelect removes a chip when Backspace bubbles up to it from the field. A key that's
+        // stopped here never gets that far, but still deletes text.
         if event.key == "Backspace" and not backspace_removes { event.stop_propagation() }
       }
     />
 
     // This is drawn even while it's empty, or a screen reader would miss it.
     <p role="status" data-room-for={@reminder}>
-      if not @has_focus and not chosen.any(theme => theme.label.equals_no_case_ascii(@typed)) {
-        {@reminder}
-      }
+      if @shows_reminder { {@reminder} }
     </p>
   </div>
 }
 
 fn option_for(theme: Theme) -> Option { Option { value: theme.name, label: theme.label } }
 
-// Enter takes the first option until she moves to another. So with nothing typed, the first is a
-// prompt, and picking that does nothing.
+// An option that only takes up a place in the list. It holds no theme, so picking it does nothing.
+fn stand_in(label: Str) -> Option { Option { value: "stand-in for {label}", label } }
+
+// Returns none for a stand-in.
+fn theme_in(option: Option) -> Theme? { Theme.from_name(option.value) }
+
+// Enter takes the first option until she moves to another, so stand-ins keep it from taking a theme
+// that she didn't name. One leads the list while nothing is typed. Another keeps the place of each
+// chosen theme, which MultiSelect would leave out, or "Death" would then give "Death of a lead".
 fn offers_for(typed: Str, chosen: [Theme]) -> List<Option> {
   fitting = Theme.all.filter(theme => text_search.contains(theme.label, typed))
-  offers = fitting.map(theme => offer_of(theme, chosen))
-  if typed.is_empty() {
-    [Option { value: "no theme", label: "Choose a theme…" }] + offers
-  } else {
-    offers
-  }
-}
+  offers = fitting.map(theme => {
+    if chosen.has(theme) { stand_in("{theme.label} (already chosen)") } else { option_for(theme) }
+  })
 
-// MultiSelect leaves a chosen theme out of its list, where Enter would then take the next one, such
-// as "Death of a lead" for "Death". So a stand-in keeps its place, and picking that does nothing.
-fn offer_of(theme: Theme, chosen: [Theme]) -> Option {
-  if not chosen.has(theme) { return option_for(theme) }
-  Option { value: "chosen {theme.name}", label: "{theme.label} (already chosen)" }
+  if typed.is_empty() { [stand_in("Choose a theme…")] + offers } else { offers }
 }

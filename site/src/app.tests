@@ -1,8 +1,23 @@
 import test_tabs { css, open_tab, wait }
-import ./browsing { accept_samples }
+import ./browsing { accept_samples, matches, timeline }
 import ./catalog
 
 with test_tabs
+
+test "the example in README.md runs as shown" {
+  set_time_limit(120s)
+  tab = open_tab("/")
+  expect tab.is_visible("24 series for you")
+  tab.type("Looking for", "Food")
+  tab.press("enter")
+  expect matches(tab).size == 5
+  tab.type("Avoiding", "Fantasy")
+  tab.press("enter")
+  expect matches(tab) == ["The King's Taster", "Haenyeo Summer", "Kimchi in Orbit"]
+  tab.click("The King's Taster")
+  expect timeline(tab) == ["Joseon", "Food", "Court intrigue", "Mystery"]
+  expect tab.is_visible("Episodes 4–94 are sealed")
+}
 
 test "a wrong address leads back to the finder" {
   tab = open_tab("/nowhere")
